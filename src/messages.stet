@@ -1,0 +1,13 @@
+// What nodes say to each other.
+import ./names { NodeName, Number }
+
+pub table Kind | word: Str {
+  offer        | "OFFER"
+  cancel       | "CANCEL"
+  accepted     | "ACCEPTED"
+  refused      | "REFUSED"
+}
+
+// A record is about one container at one node, so the messages that it sends and receives name
+// neither of those.
+pub data Outgoing { to: NodeName, kind: Kind, sequence: Number }

@@ -1,0 +1,10 @@
+// Why an event is answered with `no`.
+
+pub table Refusal | reason: Str {
+  absent          | "absent"
+  frozen          | "frozen"
+  recalling       | "recalling"
+  pending         | "pending"
+  same_node       | "self"
+  exhausted       | "exhausted"
+}
