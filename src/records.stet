@@ -2,8 +2,8 @@
 //
 // Each step edits the record in place and returns its answer and its message. A step that's refused
 // fails with a Refusal, so it has no message to send.
-import ./messages { Outgoing }
-import ./names { NodeName, max_number }
+import ./messages { Kind, Outgoing }
+import ./names { NodeName, Number, max_number }
 import ./refusals { Refusal }
 
 pub type Sequence = Int where 0 <= it <= max_number
@@ -11,10 +11,21 @@ pub type Sequence = Int where 0 <= it <= max_number
 // The last three hold the peer.
 pub type State = absent | held | frozen(NodeName) | recalling(NodeName) | pending(NodeName)
 
-pub type Record { pub readonly state: State, pub readonly sequence: Sequence }
+pub table Verdict | kind: Kind | word: Word {
+  accept          | :accepted  | :accepted
+  refuse          | :refused   | :refused
+}
+
+pub data Decision { verdict: Verdict, offered_by: NodeName }
+
+pub type Record {
+  pub readonly state: State,
+  pub readonly sequence: Sequence,
+  pub readonly decisions: Map<Number, Decision> = Map(),
+}
 
 // Each case's name is the word that's printed.
-pub type Word = offered
+pub type Word = offered | accepted | refused | repeated | cancelling
 
 pub data Outcome { word: Word, sent: Outgoing? = none }
 
@@ -22,6 +33,14 @@ pub data Outcome { word: Word, sent: Outgoing? = none }
 pub fn Record.unmet() -> Record { Record { state: :absent, sequence: 0 } }
 
 pub fn Record.added() -> Record { Record { state: :held, sequence: 0 } }
+
+// The peer whose decision this record is waiting for, if it's frozen or recalling.
+pub fn Record.awaited_peer(self) -> read NodeName? {
+  match @state {
+    :frozen(peer) | :recalling(peer) => peer
+    :absent | :held | :pending(_) => none
+  }
+}
 
 // R4. Only a held container may be moved or offered.
 pub fn Record.check_held(self) {
@@ -55,4 +74,74 @@ pub fn Record.offer(edit self, own_name: NodeName, target: NodeName) -> Outcome 
   @sequence += 1
   @state = :frozen(target)
   Outcome { word: :offered, sent: Outgoing { to: target, kind: :offer, sequence: @sequence } }
+}
+
+// R6.
+pub fn Record.decide(edit self, sequence: Number, verdict: Verdict) -> Outcome {
+  // P2.
+  claim succeeds
+    == if (old @decisions).get(sequence) is some(earlier) {
+      earlier.verdict == verdict
+    } else {
+      old @state is :pending(_) and old @sequence == sequence
+    }
+
+  claim if succeeds { @decisions.get(sequence)?.verdict == verdict }
+  claim if fails { identical(self, old self) }
+
+  // Repeating a decision can't take back a container that has moved on since.
+  claim if (old @decisions).has(sequence) { identical(self, old self) }
+  claim keeps_decisions(old self, self)
+  claim if succeeds { result.sent is some(sent) and is_stored(sent, self) }
+
+  if @decisions.get(sequence) is some(decision) {
+    if decision.verdict != verdict { fail Refusal.decided }
+    sent = Outgoing { to: decision.offered_by, kind: verdict.kind, sequence }
+    return Outcome { word: :repeated, sent }
+  }
+
+  :pending(peer) = @state else fail Refusal.no_offer
+  if @sequence != sequence { fail Refusal.no_offer }
+
+  Outcome { word: verdict.word, sent: @settle(sequence, verdict, peer) }
+}
+
+// Stores a new decision, and returns the message that announces it.
+fn Record.settle(edit self, sequence: Number, verdict: Verdict, take peer: NodeName) -> Outgoing {
+  @decisions[sequence] = Decision { verdict, offered_by: peer }
+  @sequence = sequence
+  @state = match verdict {
+    :accept => :held
+    :refuse => :absent
+  }
+
+  Outgoing { to: peer, kind: verdict.kind, sequence }
+}
+
+// R7.
+pub fn Record.cancel(edit self, sequence: Number) -> Outcome {
+  claim succeeds == (old @state is :frozen(_) | :recalling(_) and old @sequence == sequence)
+  claim if fails { identical(self, old self) }
+
+  // The container stays frozen, since the peer may already have accepted it.
+  claim if succeeds {
+    old @state is :frozen(peer) | :recalling(peer)
+      and identical(self, Record { ..old self, state: :recalling(peer) })
+  }
+
+  peer = copy @awaited_peer() else fail Refusal.no_offer
+  if @sequence != sequence { fail Refusal.no_offer }
+
+  @state = :recalling(peer)
+  Outcome { word: :cancelling, sent: Outgoing { to: peer, kind: :cancel, sequence } }
+}
+
+spec fn keeps_decisions(before: Record, after: Record) -> Bool {
+  every sequence, decision in before.decisions { after.decisions.get(sequence) == decision }
+}
+
+// Whether the message announces a decision that the record holds.
+spec fn is_stored(sent: Outgoing, record: Record) -> Bool {
+  record.decisions.get(sent.sequence) is some(decision)
+    and sent.kind == if decision.verdict is :accept { Kind.accepted } else { Kind.refused }
 }

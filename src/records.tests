@@ -33,3 +33,46 @@ test "the last sequence number can be used, and none after it" {
   record.state = :held
   expect record.offer("ramp", "shed") fails Refusal.exhausted
 }
+
+fn outcome(word: Word, to: Str, kind: Kind, sequence: Number) -> Outcome {
+  Outcome { word, sent: Outgoing { to, kind, sequence } }
+}
+
+test "accepting takes the container and tells the peer" {
+  var record = record_at(:pending("ramp"), 4)
+  expect record.decide(4, :accept) == outcome(:accepted, "ramp", :accepted, 4)
+  expect record.state == :held and record.sequence == 4
+}
+
+test "refusing leaves the container and tells the peer" {
+  var record = record_at(:pending("ramp"), 4)
+  expect record.decide(4, :refuse) == outcome(:refused, "ramp", :refused, 4)
+  expect record.state == :absent and record.sequence == 4
+}
+
+test "a repeated decision goes to the node that made the offer, and can't be reversed" {
+  var record = record_at(:pending("ramp"), 1)
+  _ = record.decide(1, :accept)
+  _ = record.offer("shed", "cold")
+  expect record.decide(1, :accept) == outcome(:repeated, "ramp", :accepted, 1)
+  expect record.decide(1, :refuse) fails Refusal.decided
+  expect record.state == :frozen("cold") and record.sequence == 2
+}
+
+test "only the pending offer can be decided" {
+  var pending = record_at(:pending("ramp"), 2), frozen = record_at(:frozen("ramp"), 2)
+  expect pending.decide(each(1, 3), :accept) fails Refusal.no_offer
+  expect frozen.decide(2, :accept) fails Refusal.no_offer
+}
+
+test "cancelling asks the peer, and keeps waiting" {
+  var record = record_at(each(State.frozen("shed"), State.recalling("shed")), 2)
+  expect record.cancel(each(1, 3)) fails Refusal.no_offer
+  expect record.cancel(2) == outcome(:cancelling, "shed", :cancel, 2)
+  expect record == record_at(:recalling("shed"), 2)
+}
+
+test "only a waiting record can be cancelled" {
+  var record = record_at(each(State.absent, State.held, State.pending("ramp")), 2)
+  expect record.cancel(2) fails Refusal.no_offer
+}

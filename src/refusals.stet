@@ -7,4 +7,6 @@ pub table Refusal | reason: Str {
   pending         | "pending"
   same_node       | "self"
   exhausted       | "exhausted"
+  decided         | "decided"
+  no_offer        | "no-offer"
 }
