@@ -11,3 +11,4 @@ pub table Kind | word: Str {
 // A record is about one container at one node, so the messages that it sends and receives name
 // neither of those.
 pub data Outgoing { to: NodeName, kind: Kind, sequence: Number }
+pub data Incoming { from: NodeName, kind: Kind, sequence: Number }

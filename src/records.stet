@@ -2,7 +2,7 @@
 //
 // Each step edits the record in place and returns its answer and its message. A step that's refused
 // fails with a Refusal, so it has no message to send.
-import ./messages { Kind, Outgoing }
+import ./messages { Incoming, Kind, Outgoing }
 import ./names { NodeName, Number, max_number }
 import ./refusals { Refusal }
 
@@ -25,7 +25,18 @@ pub type Record {
 }
 
 // Each case's name is the word that's printed.
-pub type Word = offered | accepted | refused | repeated | cancelling
+pub type Word =
+  | offered
+  | accepted
+  | refused
+  | repeated
+  | cancelling
+  | replayed
+  | received
+  | withdrawn
+  | released
+  | returned
+  | ignored
 
 pub data Outcome { word: Word, sent: Outgoing? = none }
 
@@ -134,6 +145,74 @@ pub fn Record.cancel(edit self, sequence: Number) -> Outcome {
 
   @state = :recalling(peer)
   Outcome { word: :cancelling, sent: Outgoing { to: peer, kind: :cancel, sequence } }
+}
+
+// R8 to R12.
+pub fn Record.receive(edit self, message: Incoming) -> Outcome {
+  // P3.
+  claim if old @state is not :held {
+    (@state is :held)
+      == (old @state is :frozen(peer) | :recalling(peer)
+        and message.kind is :refused
+        and message.sequence == old @sequence
+        and message.from == peer)
+  }
+
+  // P4.
+  claim @sequence >= old @sequence
+  claim keeps_decisions(old self, self)
+  claim if result.sent is some(sent) { is_stored(sent, self) }
+
+  // No message, however stale or strange, takes a container from its holder or accepts one for it.
+  claim if old @state is :held { identical(self, old self) }
+  claim every sequence, decision in @decisions {
+    decision.verdict is :refuse or (old @decisions).has(sequence)
+  }
+
+  match message.kind {
+    :offer => @replay(message) else @receive_offer(message)
+    :cancel => @replay(message) else @receive_cancel(message)
+    :accepted => @receive_decision(message, :absent, :released)
+    :refused => @receive_decision(message, :held, :returned)
+  }
+}
+
+// R8.
+fn Record.replay(self, message: Incoming) -> Outcome? {
+  decision = try @decisions.get(message.sequence)
+  sent = Outgoing { to: message.from, kind: decision.verdict.kind, sequence: message.sequence }
+  Outcome { word: :replayed, sent }
+}
+
+// R9. A waiting record counts too, since a higher sequence proves that its offer was accepted.
+fn Record.is_fresh(self, message: Incoming) -> Bool {
+  message.sequence > @sequence and @state is :absent | :frozen(_) | :recalling(_)
+}
+
+// R9.
+fn Record.receive_offer(edit self, message: Incoming) -> Outcome {
+  if not @is_fresh(message) { return Outcome { word: :ignored } }
+
+  @state = :pending(message.from)
+  @sequence = message.sequence
+  Outcome { word: :received }
+}
+
+// R10.
+fn Record.receive_cancel(edit self, message: Incoming) -> Outcome {
+  is_match = message.sequence == @sequence and @state is :pending(peer) and peer == message.from
+  if not is_match and not @is_fresh(message) { return Outcome { word: :ignored } }
+
+  Outcome { word: :withdrawn, sent: @settle(message.sequence, :refuse, message.from) }
+}
+
+// R11.
+fn Record.receive_decision(edit self, message: Incoming, take next: State, word: Word) -> Outcome {
+  is_match = message.sequence == @sequence and @awaited_peer() == message.from
+  if not is_match { return Outcome { word: :ignored } }
+
+  @state = next
+  Outcome { word }
 }
 
 spec fn keeps_decisions(before: Record, after: Record) -> Bool {

@@ -76,3 +76,55 @@ test "only a waiting record can be cancelled" {
   var record = record_at(each(State.absent, State.held, State.pending("ramp")), 2)
   expect record.cancel(2) fails Refusal.no_offer
 }
+
+fn from_ramp(kind: Kind, sequence: Number) -> Incoming { Incoming { from: "ramp", kind, sequence } }
+
+test "a decided offer or cancel is answered again, to whoever sent it" {
+  var record = record_at(:pending("cold"), 1)
+  _ = record.decide(1, :accept)
+  before = record
+  expect record.receive(from_ramp(each(Kind.offer, Kind.cancel), 1))
+    == outcome(:replayed, "ramp", :accepted, 1)
+  expect record == before
+}
+
+test "a fresh offer makes an absent or waiting record pending" {
+  var record = record_at(each(State.absent, State.frozen("cold"), State.recalling("cold")), 1)
+  expect record.receive(from_ramp(:offer, 3)) == Outcome { word: :received }
+  expect record == record_at(:pending("ramp"), 3)
+}
+
+test "a cancel that's fresh, or matches a pending record, is stored as a refusal" {
+  var record =
+    each(record_at(:absent, 1), record_at(:frozen("cold"), 1), record_at(:pending("ramp"), 2))
+  expect record.receive(from_ramp(:cancel, 2)) == outcome(:withdrawn, "ramp", :refused, 2)
+  expect record.state == :absent and record.sequence == 2
+  expect record.decisions.get(2) == Decision { verdict: :refuse, offered_by: "ramp" }
+}
+
+test "the peer's decision ends a wait" {
+  var released = record_at(each(State.frozen("ramp"), State.recalling("ramp")), 2)
+  var returned = copy released
+  expect released.receive(from_ramp(:accepted, 2)) == Outcome { word: :released }
+  expect released == record_at(:absent, 2)
+  expect returned.receive(from_ramp(:refused, 2)) == Outcome { word: :returned }
+  expect returned == record_at(:held, 2)
+}
+
+fn expect_ignored(state: State, message: Incoming) {
+  var record = record_at(state, 2)
+  expect record.receive(message) == Outcome { word: :ignored }
+  expect record == record_at(state, 2)
+}
+
+test "every other message is ignored" {
+  kind = each(Kind.all)
+  expect_ignored(:held, from_ramp(kind, each(1, 2, 3)))
+  expect_ignored(:absent, from_ramp(kind, 2))
+  expect_ignored(:frozen("ramp"), from_ramp(kind, 1))
+  expect_ignored(:frozen("cold"), from_ramp(kind, 2))
+  expect_ignored(:pending("cold"), from_ramp(kind, 2))
+  expect_ignored(:pending("ramp"), from_ramp(kind, 3))
+  expect_ignored(:pending("ramp"), from_ramp(:offer, 2))
+  expect_ignored(:frozen("ramp"), from_ramp(:accepted, 3))
+}
