@@ -23,6 +23,7 @@ pub type Record {
   pub readonly sequence: Sequence,
   pub readonly decisions: Map<Number, Decision> = Map(),
 }
+  claim if @state is :frozen(_) | :recalling(_) | :pending(_) { @sequence >= 1 }
 
 // Each case's name is the word that's printed.
 pub type Word =
@@ -145,6 +146,15 @@ pub fn Record.cancel(edit self, sequence: Number) -> Outcome {
 
   @state = :recalling(peer)
   Outcome { word: :cancelling, sent: Outgoing { to: peer, kind: :cancel, sequence } }
+}
+
+// R14. The message that a waiting record sends again.
+pub fn Record.reminder(self) -> Outgoing? {
+  match @state {
+    :frozen(peer) => Outgoing { to: peer, kind: :offer, sequence: @sequence }
+    :recalling(peer) => Outgoing { to: peer, kind: :cancel, sequence: @sequence }
+    :absent | :held | :pending(_) => none
+  }
 }
 
 // R8 to R12.
