@@ -1,5 +1,5 @@
 // What nodes say to each other.
-import ./names { NodeName, Number }
+import ./names { Container, NodeName, Number }
 
 pub table Kind | word: Str {
   offer        | "OFFER"
@@ -12,3 +12,13 @@ pub table Kind | word: Str {
 // neither of those.
 pub data Outgoing { to: NodeName, kind: Kind, sequence: Number }
 pub data Incoming { from: NodeName, kind: Kind, sequence: Number }
+
+// A message as the network carries it.
+pub data Message {
+  id: Number,
+  from: NodeName,
+  to: NodeName,
+  kind: Kind,
+  container: Container,
+  sequence: Number,
+}

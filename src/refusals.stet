@@ -9,4 +9,6 @@ pub table Refusal | reason: Str {
   exhausted       | "exhausted"
   decided         | "decided"
   no_offer        | "no-offer"
+  no_message      | "no-message"
+  split           | "split"
 }
