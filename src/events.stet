@@ -1,0 +1,93 @@
+// The driver's events, and how a line of input is read as one.
+import ./names { Container, NodeName, Number }
+import ./records { Verdict }
+
+pub type Event =
+  | at_node(NodeName, Action)
+  | restart(NodeName)
+  | deliver(Number)
+  | deliver_copy(Number)
+  | drop(Number)
+  | split(NodeName, NodeName)
+  | heal(NodeName, NodeName)
+  | net
+  | audit(Container)
+
+// What only a node that's up can do (R2).
+pub type Action =
+  | add(Container)
+  | move(Container)
+  | offer(Container, target: NodeName)
+  | decide(Container, Number, Verdict)
+  | cancel(Container, Number)
+  | show(Container)
+  | tick
+  | crash
+
+// What's wrong with a line, or with the arguments.
+pub table Fault | reason: Str {
+  malformed     | "malformed"
+  missing       | "missing"
+  unknown_node  | "unknown-node"
+}
+
+const blanks = ascii_set(" \t")
+
+// Reads a line that has no line ending. Returns none if it's blank or a comment.
+pub fn parse_line(line: [u8], known_nodes: Set<NodeName>) -> Event? {
+  fields = line.split_in(blanks).filter(field => not field.is_empty())
+  word = try fields.first()
+  if word.starts_with("#") { return none }
+
+  event = parse_event(word.utf8() else fail Fault.malformed, fields[1..])
+  if not event.names_only(known_nodes) { fail Fault.unknown_node }
+  event
+}
+
+fn parse_event(word: Str, fields: [[u8]]) -> Event {
+  match (word, fields) {
+    ("add", [n, c]) => :at_node(node(n), :add(container(c)))
+    ("move", [n, c]) => :at_node(node(n), :move(container(c)))
+    ("offer", [n, c, m]) => :at_node(node(n), :offer(container(c), node(m)))
+    ("accept", [n, c, seq]) => :at_node(node(n), :decide(container(c), number(seq), :accept))
+    ("refuse", [n, c, seq]) => :at_node(node(n), :decide(container(c), number(seq), :refuse))
+    ("cancel", [n, c, seq]) => :at_node(node(n), :cancel(container(c), number(seq)))
+    ("show", [n, c]) => :at_node(node(n), :show(container(c)))
+    ("tick", [n]) => :at_node(node(n), :tick)
+    ("crash", [n]) => :at_node(node(n), :crash)
+    ("restart", [n]) => :restart(node(n))
+    ("deliver", [id]) => :deliver(number(id))
+    ("copy", [id]) => :deliver_copy(number(id))
+    ("drop", [id]) => :drop(number(id))
+    ("split", [n, m]) => :split(node(n), node(m))
+    ("heal", [n, m]) => :heal(node(n), node(m))
+    ("net", []) => :net
+    ("audit", [c]) => :audit(container(c))
+    else => {
+      is_short = field_count(word) is some(needed) and fields.size < needed
+      fail if is_short { Fault.missing } else { Fault.malformed }
+    }
+  }
+}
+
+// How many fields follow an event's word.
+table field_count(word: Str) -> Int? {
+  "offer" or "accept" or "refuse" or "cancel" => 3
+  "add" or "move" or "show" or "split" or "heal" => 2
+  "tick" or "crash" or "restart" or "deliver" or "copy" or "drop" or "audit" => 1
+  "net"                                       => 0
+  else                                        => none
+}
+
+fn node(field: [u8]) -> NodeName { names.parse_node(field) else fail Fault.malformed }
+fn container(field: [u8]) -> Container { names.parse_container(field) else fail Fault.malformed }
+fn number(field: [u8]) -> Number { names.parse_number(field) else fail Fault.malformed }
+
+fn Event.names_only(self, nodes: Set<NodeName>) -> Bool {
+  match self {
+    :at_node(one, :offer(_, other)) | :split(one, other) | :heal(one, other) =>
+      nodes.has(one) and nodes.has(other)
+    :at_node(one, _) | :restart(one) => nodes.has(one)
+    :deliver(_) | :deliver_copy(_) | :drop(_) | :net | :audit(_) => true
+  }
+}
