@@ -11,4 +11,8 @@ pub table Refusal | reason: Str {
   no_offer        | "no-offer"
   no_message      | "no-message"
   split           | "split"
+  down            | "down"
+  up              | "up"
+  exists          | "exists"
+  no_container    | "no-container"
 }

@@ -1,0 +1,28 @@
+// The lines that the driver prints. Each ends in LF.
+import ./messages { Message }
+import ./names { Container }
+import ./nodes { Node }
+
+pub fn view_line(word: Str, node: Node, container: Container) -> Text {
+  record = node.record(container)
+  state = match record.state {
+    :absent => "absent {record.sequence}"
+    :held => "held {record.sequence}"
+    :frozen(peer) => "frozen {record.sequence} {peer}"
+    :recalling(peer) => "recalling {record.sequence} {peer}"
+    :pending(peer) => "pending {record.sequence} {peer}"
+  }
+
+  "{word} {node.name} {container} {state}\n"
+}
+
+pub fn message_line(word: Str, message: Message) -> Text {
+  Message { id, from, to, kind, container, sequence } = message
+  "{word} {id} {from} {to} {kind.word} {container} {sequence}\n"
+}
+
+pub fn flight_lines(messages: [Message]) -> Text {
+  var lines = "net {messages.size}\n"
+  for message in messages { lines += message_line("flight", message) }
+  lines
+}

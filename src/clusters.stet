@@ -1,0 +1,143 @@
+// The driver: it gives each event to a node or to the network, and carries messages between them.
+import ./answers { flight_lines, message_line, view_line }
+import ./events { Action, Event }
+import ./messages { Incoming }
+import ./names { Container, NodeName, Number }
+import ./networks { Network }
+import ./nodes { Node, Resend }
+import ./records { Outcome }
+import ./refusals { Refusal }
+
+pub type Cluster {
+  nodes: Map<NodeName, Node>,
+  network: Network = Network(),
+  register: Set<Container> = Set(),  // Every container that was ever added.
+}
+
+pub fn Cluster.new(node_names: [NodeName]) -> Cluster {
+  Cluster { nodes: Map.of(node_names, name => (name, Node(name))) }
+}
+
+// Returns the lines to print. The event may name only this cluster's nodes.
+pub fn Cluster.answer(edit self, event: Event) -> Text {
+  @apply(event) catch refusal { "no {refusal.reason}\n" }
+}
+
+fn Cluster.apply(edit self, event: Event) -> Text {
+  match event {
+    :at_node(name, action) => @act(name, action)
+    :restart(name) => @restart(name)
+    :deliver(id) => {
+      lines = @deliver_copy(id)
+      @network.remove(id)
+      lines
+    }
+    :deliver_copy(id) => @deliver_copy(id)
+    :drop(id) => {
+      @network.remove(id)
+      "dropped {id}\n"
+    }
+    :split(one, other) => {
+      @network.split(one, other)
+      "split {one} {other}\n"
+    }
+    :heal(one, other) => {
+      @network.heal(one, other)
+      "healed {one} {other}\n"
+    }
+    :net => flight_lines(@network.messages())
+    :audit(container) => "responsible {container} {@responsible_node(container)}\n"
+  }
+}
+
+fn Cluster.act(edit self, name: NodeName, action: Action) -> Text {
+  edit node = @nodes[name]
+  if not node.is_up { fail Refusal.down }
+
+  match action {
+    :add(container) => {
+      if @register.has(container) { fail Refusal.exists }
+      _ = @register.add(container)
+      node.add(container)
+      view_line("added", node, container)
+    }
+    :move(container) => {
+      node.record(container).check_held()
+      view_line("movable", node, container)
+    }
+    :offer(container, target) => {
+      outcome = node.offer(container, target)
+      announce(edit @network, node, container, outcome)
+    }
+    :decide(container, sequence, verdict) => {
+      outcome = node.decide(container, sequence, verdict)
+      announce(edit @network, node, container, outcome)
+    }
+    :cancel(container, sequence) => {
+      outcome = node.cancel(container, sequence)
+      announce(edit @network, node, container, outcome)
+    }
+    :show(container) => view_line("state", node, container)
+    :tick => "ticked {name}\n" + resend_all(edit @network, name, node.tick())
+    :crash => {
+      node.crash()
+      "crashed {name}\n"
+    }
+  }
+}
+
+// R15.
+fn Cluster.restart(edit self, name: NodeName) -> Text {
+  edit node = @nodes[name]
+  if node.is_up { fail Refusal.up }
+
+  "restarted {name}\n" + resend_all(edit @network, name, node.restart())
+}
+
+// R13. The message stays in flight.
+fn Cluster.deliver_copy(edit self, id: Number) -> Text {
+  message = @network.deliverable(id)
+  edit node = @nodes[message.to]
+  if not node.is_up { fail Refusal.down }
+
+  incoming = Incoming { from: message.from, kind: message.kind, sequence: message.sequence }
+  outcome = node.receive(message.container, incoming)
+  announce(edit @network, node, message.container, outcome)
+}
+
+// R17.
+fn Cluster.responsible_node(self, container: Container) -> NodeName {
+  if not @register.has(container) { fail Refusal.no_container }
+
+  responsible = @nodes.filter_map((name, node) => {
+    if @is_responsible(node, container) { some(copy name) } else { none }
+  })
+
+  [name] = responsible else panic("exactly one node is responsible for a container (P5)")
+  name
+}
+
+fn Cluster.is_responsible(self, node: Node, container: Container) -> Bool {
+  record = node.record(container)
+  peer = record.awaited_peer() else return record.state is :held
+  @nodes[peer].record(container).decisions.get(record.sequence)?.verdict != :accept
+}
+
+// Sends the message of a step that the node has stored, and returns the lines that report both.
+fn announce(edit network: Network, node: Node, container: Container, outcome: Outcome) -> Text {
+  var lines = view_line(outcome.word.name, node, container)
+  if outcome.sent is some(sent) {
+    lines += message_line("send", network.send(node.name, container, sent))
+  }
+
+  lines
+}
+
+fn resend_all(edit network: Network, from: NodeName, resends: [Resend]) -> Text {
+  var lines = ""
+  for resend in resends {
+    lines += message_line("send", network.send(from, resend.container, resend.message))
+  }
+
+  lines
+}
