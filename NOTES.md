@@ -3,8 +3,9 @@
 ## Open questions about the spec
 - P2 says that "a refusal leaves the record unchanged". That's read as a `no` answer, as in R2, and
   not as the verdict REFUSED, which R6 says is stored.
-- The spec doesn't say what happens if standard input can't be read. The program prints
-  `input: REASON` to standard error and exits 1, so that 2 always means a fault in what it was given.
+- The spec doesn't say what happens if input can't be read or output can't be written. The program
+  prints one line, such as `standard output: the disk is full`, and exits 1, so that 2 always means a
+  fault that the spec lists. A closed output pipe ends it quietly with 141.
 
 ## Rules that must always hold
 1. Two nodes never both have the right to move a container, and exactly one answers for it (P5).
