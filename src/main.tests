@@ -53,3 +53,274 @@ test "each answer is written before the next line is awaited" with scenarios {
     expect process.wait_for_exit(1s) == 0
   })
 }
+
+// The owner's examples follow. In a transcript, `> ` marks a line of input, and the rest is output.
+fn expect_transcript(arguments: Str, transcript: Str) {
+  var input = "", stdout = ""
+  for line in transcript.lines() {
+    if line.strip_prefix("> ") is some(event) { input += "{event}\n" } else { stdout += "{line}\n" }
+  }
+
+  with_tool(() => {
+    expect run_command(arguments, input: input) == CommandResult { stdout }
+  })
+}
+
+test "example: a handover" with scenarios {
+  expect_transcript(
+    "ramp shed",
+    """
+      > add ramp AKE12345LH
+      added ramp AKE12345LH held 0
+      > offer ramp AKE12345LH shed
+      offered ramp AKE12345LH frozen 1 shed
+      send 1 ramp shed OFFER AKE12345LH 1
+      > deliver 1
+      received shed AKE12345LH pending 1 ramp
+      > audit AKE12345LH
+      responsible AKE12345LH ramp
+      > accept shed AKE12345LH 1
+      accepted shed AKE12345LH held 1
+      send 2 shed ramp ACCEPTED AKE12345LH 1
+      > audit AKE12345LH
+      responsible AKE12345LH shed
+      > deliver 2
+      released ramp AKE12345LH absent 1
+      > move shed AKE12345LH
+      movable shed AKE12345LH held 1
+      > move ramp AKE12345LH
+      no absent
+      """,
+  )
+}
+
+test "example: a lost ACCEPTED is replayed" with scenarios {
+  expect_transcript(
+    "ramp shed",
+    """
+      > add ramp C1
+      added ramp C1 held 0
+      > offer ramp C1 shed
+      offered ramp C1 frozen 1 shed
+      send 1 ramp shed OFFER C1 1
+      > deliver 1
+      received shed C1 pending 1 ramp
+      > accept shed C1 1
+      accepted shed C1 held 1
+      send 2 shed ramp ACCEPTED C1 1
+      > drop 2
+      dropped 2
+      > crash shed
+      crashed shed
+      > move ramp C1
+      no frozen
+      > tick ramp
+      ticked ramp
+      > tick ramp
+      ticked ramp
+      > tick ramp
+      ticked ramp
+      send 3 ramp shed OFFER C1 1
+      > deliver 3
+      no down
+      > audit C1
+      responsible C1 shed
+      > restart shed
+      restarted shed
+      > deliver 3
+      replayed shed C1 held 1
+      send 4 shed ramp ACCEPTED C1 1
+      > deliver 4
+      released ramp C1 absent 1
+      """,
+  )
+}
+
+test "example: a CANCEL overtakes its OFFER" with scenarios {
+  expect_transcript(
+    "ramp shed",
+    """
+      > add ramp C1
+      added ramp C1 held 0
+      > offer ramp C1 shed
+      offered ramp C1 frozen 1 shed
+      send 1 ramp shed OFFER C1 1
+      > cancel ramp C1 1
+      cancelling ramp C1 recalling 1 shed
+      send 2 ramp shed CANCEL C1 1
+      > deliver 2
+      withdrawn shed C1 absent 1
+      send 3 shed ramp REFUSED C1 1
+      > deliver 1
+      replayed shed C1 absent 1
+      send 4 shed ramp REFUSED C1 1
+      > accept shed C1 1
+      no decided
+      > deliver 3
+      returned ramp C1 held 1
+      > offer ramp C1 shed
+      offered ramp C1 frozen 2 shed
+      send 5 ramp shed OFFER C1 2
+      > deliver 4
+      ignored ramp C1 frozen 2 shed
+      """,
+  )
+}
+
+test "example: an offer back overtakes the ACCEPTED" with scenarios {
+  expect_transcript(
+    "ramp shed",
+    """
+      > add ramp C1
+      added ramp C1 held 0
+      > offer ramp C1 shed
+      offered ramp C1 frozen 1 shed
+      send 1 ramp shed OFFER C1 1
+      > deliver 1
+      received shed C1 pending 1 ramp
+      > accept shed C1 1
+      accepted shed C1 held 1
+      send 2 shed ramp ACCEPTED C1 1
+      > offer shed C1 ramp
+      offered shed C1 frozen 2 ramp
+      send 3 shed ramp OFFER C1 2
+      > deliver 3
+      received ramp C1 pending 2 shed
+      > deliver 2
+      ignored ramp C1 pending 2 shed
+      > audit C1
+      responsible C1 shed
+      > refuse ramp C1 2
+      refused ramp C1 absent 2
+      send 4 ramp shed REFUSED C1 2
+      > deliver 4
+      returned shed C1 held 2
+      """,
+  )
+}
+
+test "example: a restart resends, and a split holds messages up" with scenarios {
+  expect_transcript(
+    "ramp shed",
+    """
+      > add ramp C2
+      added ramp C2 held 0
+      > add ramp C10
+      added ramp C10 held 0
+      > offer ramp C2 shed
+      offered ramp C2 frozen 1 shed
+      send 1 ramp shed OFFER C2 1
+      > offer ramp C10 shed
+      offered ramp C10 frozen 1 shed
+      send 2 ramp shed OFFER C10 1
+      > cancel ramp C2 1
+      cancelling ramp C2 recalling 1 shed
+      send 3 ramp shed CANCEL C2 1
+      > crash ramp
+      crashed ramp
+      > show ramp C2
+      no down
+      > restart ramp
+      restarted ramp
+      send 4 ramp shed OFFER C10 1
+      send 5 ramp shed CANCEL C2 1
+      > split shed ramp
+      split shed ramp
+      > deliver 1
+      no split
+      > drop 2
+      dropped 2
+      > net
+      net 4
+      flight 1 ramp shed OFFER C2 1
+      flight 3 ramp shed CANCEL C2 1
+      flight 4 ramp shed OFFER C10 1
+      flight 5 ramp shed CANCEL C2 1
+      > heal ramp shed
+      healed ramp shed
+      > deliver 1
+      received shed C2 pending 1 ramp
+      > deliver 5
+      withdrawn shed C2 absent 1
+      send 6 shed ramp REFUSED C2 1
+      """,
+  )
+}
+
+test "example: a decision is repeated after the container has moved on" with scenarios {
+  expect_transcript(
+    "ramp shed cold",
+    """
+      > add ramp C1
+      added ramp C1 held 0
+      > offer ramp C1 shed
+      offered ramp C1 frozen 1 shed
+      send 1 ramp shed OFFER C1 1
+      > copy 1
+      received shed C1 pending 1 ramp
+      > deliver 1
+      ignored shed C1 pending 1 ramp
+      > accept shed C1 1
+      accepted shed C1 held 1
+      send 2 shed ramp ACCEPTED C1 1
+      > offer shed C1 cold
+      offered shed C1 frozen 2 cold
+      send 3 shed cold OFFER C1 2
+      > accept shed C1 1
+      repeated shed C1 frozen 2 cold
+      send 4 shed ramp ACCEPTED C1 1
+      > cancel ramp C1 1
+      cancelling ramp C1 recalling 1 shed
+      send 5 ramp shed CANCEL C1 1
+      > deliver 5
+      replayed shed C1 frozen 2 cold
+      send 6 shed ramp ACCEPTED C1 1
+      > deliver 6
+      released ramp C1 absent 1
+      > audit C1
+      responsible C1 shed
+      """,
+  )
+}
+
+test "example: refusals" with scenarios {
+  expect_transcript(
+    "ramp shed",
+    """
+      > audit C1
+      no no-container
+      > show shed C1
+      state shed C1 absent 0
+      > add ramp C1
+      added ramp C1 held 0
+      > add shed C1
+      no exists
+      > offer ramp C1 ramp
+      no self
+      > offer shed C1 ramp
+      no absent
+      > accept shed C1 1
+      no no-offer
+      > cancel ramp C1 1
+      no no-offer
+      > deliver 1
+      no no-message
+      > restart ramp
+      no up
+      > split ramp ramp
+      no self
+      > net
+      net 0
+      """,
+  )
+}
+
+test "example: failures" with scenarios {
+  with_tool(() => {
+    expect run_command("ramp shed", input: "# start\n\nadd ramp C1\noffer ramp C1\nnet\n")
+      == failure("line 4: missing", stdout: "added ramp C1 held 0\n")
+    expect run_command("ramp shed", input: "deliver 01\n") == failure("line 1: malformed")
+    expect run_command("ramp shed", input: "add dock C1\n") == failure("line 1: unknown-node")
+    expect run_command("ramp") == failure("arguments: missing")
+  })
+}
