@@ -1,3 +1,4 @@
+import random { Rng }
 import ./events { parse_line }
 
 const node_names: List<Text> = ["ramp", "shed", "cold"]
@@ -57,4 +58,132 @@ test "responsibility passes when acceptance is stored, even at a node that's the
   expect cluster.play("add ramp C1\noffer ramp C1 shed\ndeliver 1\naudit C1")
     == "responsible C1 ramp\n"
   expect cluster.play("accept shed C1 1\ncrash shed\naudit C1") == "responsible C1 shed\n"
+}
+
+const containers: List<Text> = ["C2", "C10", "A"]
+const history_size = 1500
+
+fn pick(edit rng: Rng, choices: [Text]) -> Text { choices[rng.below(choices.size)] }
+
+// Stale messages pile up, so half the time this picks one that its receiver is likely to act on.
+fn Cluster.random_message_id(self, edit rng: Rng) -> Int {
+  wants_news = rng.chance(0.5)
+  candidates = @network.messages().filter(message => {
+    record = @nodes[message.to].record(message.container)
+    is_awaited = message.sequence == record.sequence and record.awaited_peer() == message.from
+    not wants_news or is_awaited or message.sequence > record.sequence
+  })
+
+  rng.choice(candidates)?.id else rng.between(1, 99)
+}
+
+// Any event can come up, but most are aimed at a live record or message, so that containers
+// change hands many times in one history.
+fn Cluster.random_event(self, edit rng: Rng) -> Text {
+  container = pick(edit rng, containers)
+  involved = node_names.filter(name => @nodes[name].record(container).state is not :absent)
+  node = pick(edit rng, node_names + involved + involved + involved)
+  other = pick(edit rng, node_names)
+  current = max(@nodes[node].record(container).sequence, 1)
+  sequence = if rng.chance(0.8) { current } else { rng.between(1, current + 1) }
+  id = @random_message_id(edit rng)
+
+  match rng.below(50) {
+    0..=1 => "add {node} {container}"
+    2..=9 => "offer {node} {container} {other}"
+    10..=16 => "accept {node} {container} {sequence}"
+    17..=18 => "refuse {node} {container} {sequence}"
+    19..=20 => "cancel {node} {container} {sequence}"
+    21..=28 => "deliver {id}"
+    29..=31 => "copy {id}"
+    32..=33 => "drop {id}"
+    34..=37 => "tick {node}"
+    38 => "crash {node}"
+    39..=42 => "restart {node}"
+    43 => "split {node} {other}"
+    44..=46 => "heal {node} {other}"
+    47 => "move {node} {container}"
+    48 => "show {node} {container}"
+    else => if rng.chance(0.5) { "net" } else { "audit {container}" }
+  }
+}
+
+// Plays a random history, and calls `check` after each event.
+fn random_history<E>(seed: u64, size: Size, check: fn(Cluster) fails E) -> Cluster {
+  var rng = random.new(seed), cluster = Cluster(node_names)
+  for _ in 0..size {
+    _ = cluster.play(cluster.random_event(edit rng))
+    check(cluster)
+  }
+
+  cluster
+}
+
+fn Cluster.holder_count(self, container: Str) -> Int {
+  @nodes.count((_, node) => node.record(container).state is :held)
+}
+
+fn Cluster.has_waits(self) -> Bool {
+  @nodes.any(
+    (_, node) => node.records.any((_, record) => record.state is :frozen(_) | :recalling(_))
+  )
+}
+
+test "random histories hand containers over many times" {
+  deep = List.filled_by(20, seed => u64(seed)).count(seed => {
+    cluster = random_history(seed, history_size, _ => {})
+    cluster.nodes.any((_, node) => node.records.any((_, record) => record.sequence >= 5))
+  })
+
+  expect deep >= 10
+}
+
+test "P5: each container has one responsible node, and at most one holder" (seed: u64) {
+  _ = random_history(seed, history_size, cluster => {
+    for container in cluster.register {
+      expect cluster.nodes.count((_, node) => cluster.is_responsible(node, container)) == 1
+      expect cluster.holder_count(container) <= 1
+    }
+  })
+}
+
+test "P6: a crash and a restart at any point keep the node's records" (seed: u64) {
+  _ = random_history(seed, history_size, cluster => {
+    var after = copy cluster
+    for name in node_names {
+      _ = after.play("crash {name}\nrestart {name}")
+      expect after.nodes[name].is_up and after.nodes[name].records == cluster.nodes[name].records
+    }
+  })
+}
+
+// Lets every timer run out, delivers all messages in a random order, and decides what's pending.
+fn Cluster.play_calm_round(edit self, edit rng: Rng) {
+  for name in node_names { _ = @play("tick {name}\n".repeat(3)) }
+  while rng.choice(@network.messages()) is some(message) {
+    expect not @play("deliver {message.id}").starts_with("no ")
+  }
+
+  for name in node_names {
+    for container in containers {
+      record = copy @nodes[name].record(container)
+      if record.state is :pending(_) {
+        _ = @play("{pick(edit rng, ["accept", "refuse"])} {name} {container} {record.sequence}")
+      }
+    }
+  }
+}
+
+test "P7: once the network works, every wait ends with one holder" (seed: u64, size: u8) {
+  var cluster = random_history(seed, 6 * Int(size), _ => {}), rng = random.new(seed)
+  for name in node_names {
+    _ = cluster.play("restart {name}")
+    for other in node_names { _ = cluster.play("heal {name} {other}") }
+  }
+
+  // The first round gets each offer decided, and the second brings the decision back.
+  cluster.play_calm_round(edit rng)
+  cluster.play_calm_round(edit rng)
+  expect not cluster.has_waits() and cluster.network.messages().is_empty()
+  for container in cluster.register { expect cluster.holder_count(container) == 1 }
 }
