@@ -1,5 +1,6 @@
 import random { Rng }
 import ./events { parse_line }
+import ./model { Model }
 
 const node_names: List<Text> = ["ramp", "shed", "cold"]
 
@@ -186,4 +187,12 @@ test "P7: once the network works, every wait ends with one holder" (seed: u64, s
   cluster.play_calm_round(edit rng)
   expect not cluster.has_waits() and cluster.network.messages().is_empty()
   for container in cluster.register { expect cluster.holder_count(container) == 1 }
+}
+
+test "every answer matches a plain model of the spec" (seed: u64) {
+  var rng = random.new(seed), cluster = Cluster(node_names), plain = Model()
+  for _ in 0..history_size {
+    event = cluster.random_event(edit rng)
+    expect cluster.play(event) == plain.answer(event)
+  }
 }
