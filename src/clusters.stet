@@ -24,6 +24,9 @@ pub fn Cluster.answer(edit self, event: Event) -> Text {
 }
 
 fn Cluster.apply(edit self, event: Event) -> Text {
+  // R2.
+  claim if fails { identical(self, old self) }
+
   match event {
     :at_node(name, action) => @act(name, action)
     :restart(name) => @restart(name)

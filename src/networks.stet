@@ -9,6 +9,7 @@ pub type Network {
   next_id: Number = 1,
   cut_links: Set<Link> = Set(),
 }
+  claim @in_flight.is_valid()
 
 // The names are in ASCII order, so that both directions are one link.
 type Link = (NodeName, NodeName)
@@ -43,7 +44,8 @@ pub fn Network.deliverable(self, id: Number) -> Message {
 }
 
 pub fn Network.remove(edit self, id: Number) {
-  if @in_flight.remove(id) is none { fail Refusal.no_message }
+  if not @in_flight.has(id) { fail Refusal.no_message }
+  _ = @in_flight.remove(id)
 }
 
 // They're listed by rising ID.
