@@ -35,13 +35,26 @@ const blanks = ascii_set(" \t")
 
 // Reads a line that has no line ending. Returns none if it's blank or a comment.
 pub fn parse_line(line: [u8], known_nodes: Set<NodeName>) -> Event? {
-  fields = line.split_in(blanks).filter(field => not field.is_empty())
+  fields = leading_fields(line)
   word = try fields.first()
   if word.starts_with("#") { return none }
 
   event = parse_event(word.utf8() else fail Fault.malformed, fields[1..])
   if not event.names_only(known_nodes) { fail Fault.unknown_node }
   event
+}
+
+// No event has five fields, so the rest of a line can't change how it's read. Leaving them out
+// keeps a huge line from taking many times its size in memory.
+fn leading_fields(line: [u8]) -> List<[u8]> {
+  var fields = List<[u8]>(), start = line.skip(0, blanks)
+  while start < line.size and fields.size < 5 {
+    end = start + (line[start..].find_in(blanks) else line.size - start)
+    fields.push(line[start..end])
+    start = line.skip(end, blanks)
+  }
+
+  fields
 }
 
 fn parse_event(word: Str, fields: [[u8]]) -> Event {
