@@ -5,6 +5,7 @@
 import ./messages { Incoming, Kind, Outgoing }
 import ./names { NodeName, Number, max_number }
 import ./refusals { Refusal }
+import ./rules
 
 pub type Sequence = Int where 0 <= it <= max_number
 
@@ -78,6 +79,7 @@ pub fn Record.offer(edit self, own_name: NodeName, target: NodeName) -> Outcome 
   }
 
   claim if fails { identical(self, old self) }
+  claim if succeeds { rules.offers(old self, target, self, result) }
 
   if target == own_name { fail Refusal.same_node }
   @check_held()
@@ -105,6 +107,7 @@ pub fn Record.decide(edit self, sequence: Number, verdict: Verdict) -> Outcome {
   claim if (old @decisions).has(sequence) { identical(self, old self) }
   claim keeps_decisions(old self, self)
   claim if succeeds { result.sent is some(sent) and is_stored(sent, self) }
+  claim if succeeds { rules.decides(old self, sequence, verdict, self, result) }
 
   if @decisions.get(sequence) is some(decision) {
     if decision.verdict != verdict { fail Refusal.decided }
@@ -141,6 +144,8 @@ pub fn Record.cancel(edit self, sequence: Number) -> Outcome {
       and identical(self, Record { ..old self, state: :recalling(peer) })
   }
 
+  claim if succeeds { rules.cancels(old self, self, result) }
+
   peer = copy @awaited_peer() else fail Refusal.no_offer
   if @sequence != sequence { fail Refusal.no_offer }
 
@@ -150,6 +155,8 @@ pub fn Record.cancel(edit self, sequence: Number) -> Outcome {
 
 // R14. The message that a waiting record sends again.
 pub fn Record.reminder(self) -> Outgoing? {
+  claim if result is some(sent) { rules.resends(self, sent) } else { not rules.is_waiting(self) }
+
   match @state {
     :frozen(peer) => Outgoing { to: peer, kind: :offer, sequence: @sequence }
     :recalling(peer) => Outgoing { to: peer, kind: :cancel, sequence: @sequence }
@@ -178,6 +185,8 @@ pub fn Record.receive(edit self, message: Incoming) -> Outcome {
   claim every sequence, decision in @decisions {
     decision.verdict is :refuse or (old @decisions).has(sequence)
   }
+
+  claim rules.receives(old self, message, self, result)
 
   match message.kind {
     :offer => @replay(message) else @receive_offer(message)
