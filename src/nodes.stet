@@ -3,6 +3,7 @@ import sorted { SortedMap }
 import ./messages { Incoming, Outgoing }
 import ./names { Container, NodeName, Number }
 import ./records { Outcome, Record, Verdict }
+import ./rules
 
 const ticks_before_resend = 3
 const unmet = Record.unmet()
@@ -23,37 +24,80 @@ pub type Node {
     @timers.has(container)
       == (@records.get(container) is some(record) and record.state is :frozen(_) | :recalling(_))
   }
+  // P4, for all that a node does: it forgets no sequence and no decision, even once it's released.
+  claim every method {
+    @name == old @name and every container: Container {
+      rules.remembers((old self).record(container), @record(container))
+    }
+  }
+  claim every method except [crash, restart] { @is_up == old @is_up }
 
 pub data Resend { container: Container, message: Outgoing }
 
-pub fn Node.new(take name: NodeName) -> Node { Node { name } }
+pub fn Node.new(take name: NodeName) -> Node {
+  claim result.name == name and result.is_up and result.records.is_empty()
 
-pub fn Node.record(self, container: Container) -> read Record { @records.get(container) else unmet }
+  Node { name }
+}
+
+// R1.
+pub fn Node.record(self, container: Container) -> read Record {
+  claim if @records.get(container) is some(kept) {
+    identical(result, kept)
+  } else {
+    rules.starts_as(result, :absent)
+  }
+
+  @records.get(container) else unmet
+}
 
 // R3. The caller keeps the register of containers, and has checked that this one is new.
 pub fn Node.add(edit self, container: Container) {
   require not @records.has(container)
+  claim rules.starts_as(@record(container), :held)
+  claim changes_only(old self, self, container)
 
   @records[container] = Record.added()
 }
 
 pub fn Node.offer(edit self, container: Container, target: NodeName) -> Outcome {
+  spec before = (old self).record(container)
+  claim succeeds == rules.may_offer(before, old @name, target)
+  claim if succeeds { rules.offers(before, target, @record(container), result) }
+  claim if succeeds { changes_only(old self, self, container) } else { identical(self, old self) }
+
   outcome = edit_record(edit @records, container, (edit record) => record.offer(@name, target))
   _ = @timers.put(container, 0)
   outcome
 }
 
 pub fn Node.cancel(edit self, container: Container, sequence: Number) -> Outcome {
+  spec before = (old self).record(container)
+  claim succeeds == rules.may_cancel(before, sequence)
+  claim if succeeds { rules.cancels(before, @record(container), result) }
+  claim if succeeds { changes_only(old self, self, container) } else { identical(self, old self) }
+
   outcome = edit_record(edit @records, container, (edit record) => record.cancel(sequence))
   _ = @timers.put(container, 0)
   outcome
 }
 
 pub fn Node.decide(edit self, container: Container, sequence: Number, verdict: Verdict) -> Outcome {
+  spec before = (old self).record(container)
+  claim succeeds == rules.may_decide(before, sequence, verdict)
+  claim if succeeds {
+    rules.decides(before, sequence, verdict, @record(container), result)
+  }
+
+  claim if succeeds { changes_only(old self, self, container) } else { identical(self, old self) }
+
   edit_record(edit @records, container, (edit record) => record.decide(sequence, verdict))
 }
 
 pub fn Node.receive(edit self, container: Container, message: Incoming) -> Outcome {
+  claim rules.receives((old self).record(container), message, @record(container), result)
+  claim changes_only(old self, self, container)
+
   edit record = @records.get_or_insert(container, Record.unmet())
   outcome = record.receive(message)
   if record.awaited_peer() is none { _ = @timers.remove(container) }
@@ -63,9 +107,14 @@ pub fn Node.receive(edit self, container: Container, message: Incoming) -> Outco
 // R14.
 pub fn Node.tick(edit self) -> List<Resend> {
   claim identical(@records, old @records)
+  claim every resent in result { rules.resends(@record(resent.container), resent.message) }
 
   var resends = List<Resend>()
   @timers.update_all((container, edit ticks) => {
+    invariant every resent in resends {
+      @records.get(resent.container) is some(record) and rules.resends(record, resent.message)
+    }
+
     ticks = (ticks + 1) % ticks_before_resend
     if ticks == 0 { resends.push(resend(@records, container)) }
   })
@@ -79,6 +128,7 @@ pub fn Node.tick(edit self) -> List<Resend> {
 pub fn Node.crash(edit self) {
   // P6.
   claim identical(@records, old @records)
+  claim not @is_up
 
   @is_up = false
 }
@@ -87,14 +137,34 @@ pub fn Node.crash(edit self) {
 pub fn Node.restart(edit self) -> List<Resend> {
   // P6.
   claim identical(@records, old @records)
+  claim @is_up
+  claim every resent in result { rules.resends(@record(resent.container), resent.message) }
+  claim every container, record in @records {
+    if rules.is_waiting(record) {
+      any resent in result { resent.container == container }
+    }
+  }
 
   @is_up = true
   @timers.update_all((_, edit ticks) => { ticks = 0 })
   proof same_keys_are_found((old @timers).entries(), @timers.entries())
-  @timers.iter().map((container, _) => resend(@records, container))
+  resends = @timers.iter().map((container, _) => resend(@records, container))
+  prove resends.size == @timers.entries().size
+  prove every i in 0..resends.size { resends[i].container == @timers.entries()[i].key }
+  prove every container, record in @records {
+    if rules.is_waiting(record) {
+      0 <= sorted.index_of(@timers.entries(), container) < resends.size
+        and resends[sorted.index_of(@timers.entries(), container)].container == container
+    }
+  }
+
+  resends
 }
 
 fn resend(records: Map<Container, Record>, container: Container) -> Resend {
+  claim result.container == container
+  claim records.get(container) is some(record) and rules.resends(record, result.message)
+
   message = records.get(container)?.reminder() else panic("only a waiting record has a timer")
   Resend { container, message }
 }
@@ -111,6 +181,13 @@ fn edit_record<E>(
   outcome = step(edit first)
   records[container] = first
   outcome
+}
+
+// Whether the records of all other containers are as they were.
+pub spec fn changes_only(before: Node, after: Node, container: Container) -> Bool {
+  every other: Container {
+    other == container or identical(after.records.get(other), before.records.get(other))
+  }
 }
 
 // `update_all` only claims that the list of keys stays the same, and Node's claim needs `has`.

@@ -6,6 +6,17 @@ import ./records { Decision, Outcome, Record, State, Verdict, Word }
 
 pub spec fn is_waiting(record: Record) -> Bool { record.state is :frozen(_) | :recalling(_) }
 
+// R1 and R3. A record that has no history yet.
+pub spec fn starts_as(record: Record, state: State) -> Bool {
+  record.state == state and record.sequence == 0 and record.decisions.is_empty()
+}
+
+// P4. The sequence is no lower, and no decision was changed or removed.
+pub spec fn remembers(before: Record, after: Record) -> Bool {
+  after.sequence >= before.sequence
+    and every sequence, decision in before.decisions { after.decisions.get(sequence) == decision }
+}
+
 // R5.
 pub spec fn may_offer(record: Record, own_name: NodeName, target: NodeName) -> Bool {
   target != own_name and record.state is :held and record.sequence < 999_999_999_999_999
