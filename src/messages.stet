@@ -22,3 +22,12 @@ pub data Message {
   container: Container,
   sequence: Number,
 }
+
+// The message as its sender's record sent it, and as its receiver's record gets it.
+pub spec fn Message.outgoing(self) -> Outgoing {
+  Outgoing { to: @to, kind: @kind, sequence: @sequence }
+}
+
+pub spec fn Message.incoming(self) -> Incoming {
+  Incoming { from: @from, kind: @kind, sequence: @sequence }
+}
