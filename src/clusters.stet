@@ -1,18 +1,22 @@
 // The driver: it gives each event to a node or to the network, and carries messages between them.
+part event_rules
+
 import ./answers { flight_lines, message_line, view_line }
 import ./events { Action, Event }
-import ./messages { Incoming }
+import ./messages { Incoming, Message }
 import ./names { Container, NodeName, Number }
 import ./networks { Network }
 import ./nodes { Node, Resend }
-import ./records { Outcome }
+import ./records { Outcome, Record }
 import ./refusals { Refusal }
+import ./rules
 
 pub type Cluster {
   nodes: Map<NodeName, Node>,
   network: Network = Network(),
   register: Set<Container> = Set(),  // Every container that was ever added.
 }
+  claim every name, node in @nodes { node.name == name }
 
 pub fn Cluster.new(node_names: [NodeName]) -> Cluster {
   Cluster { nodes: Map.of(node_names, name => (name, Node(name))) }
@@ -26,6 +30,8 @@ pub fn Cluster.answer(edit self, event: Event) -> Text {
 fn Cluster.apply(edit self, event: Event) -> Text {
   // R2.
   claim if fails { identical(self, old self) }
+  claim succeeds == (old self).allows(event)
+  claim if succeeds { follows(old self, event, self) }
 
   match event {
     :at_node(name, action) => @act(name, action)
@@ -54,6 +60,10 @@ fn Cluster.apply(edit self, event: Event) -> Text {
 }
 
 fn Cluster.act(edit self, name: NodeName, action: Action) -> Text {
+  claim if fails { identical(self, old self) }
+  claim succeeds == (old self).allows_action(name, action)
+  claim if succeeds { follows_action(old self, name, action, self) }
+
   edit node = @nodes[name]
   if not node.is_up { fail Refusal.down }
 
@@ -91,6 +101,12 @@ fn Cluster.act(edit self, name: NodeName, action: Action) -> Text {
 
 // R15.
 fn Cluster.restart(edit self, name: NodeName) -> Text {
+  claim if fails { identical(self, old self) }
+  claim succeeds == not (old self).is_up(name)
+  claim if succeeds {
+    keeps_records(old self, self) and only_resends(old self, self, name)
+  }
+
   edit node = @nodes[name]
   if node.is_up { fail Refusal.up }
 
@@ -99,6 +115,10 @@ fn Cluster.restart(edit self, name: NodeName) -> Text {
 
 // R13. The message stays in flight.
 fn Cluster.deliver_copy(edit self, id: Number) -> Text {
+  claim if fails { identical(self, old self) }
+  claim succeeds == (old self).allows_delivery(id)
+  claim if succeeds { delivers(old self, id, self, removed: none) }
+
   message = @network.deliverable(id)
   edit node = @nodes[message.to]
   if not node.is_up { fail Refusal.down }
@@ -128,6 +148,11 @@ fn Cluster.is_responsible(self, node: Node, container: Container) -> Bool {
 
 // Sends the message of a step that the node has stored, and returns the lines that report both.
 fn announce(edit network: Network, node: Node, container: Container, outcome: Outcome) -> Text {
+  spec message = (old network).addressed(node.name, container, outcome.sent)
+  claim every id: Number {
+    network.message(id) == if message?.id == id { message } else { (old network).message(id) }
+  }
+
   var lines = view_line(outcome.word.name, node, container)
   if outcome.sent is some(sent) {
     lines += message_line("send", network.send(node.name, container, sent))
@@ -137,10 +162,24 @@ fn announce(edit network: Network, node: Node, container: Container, outcome: Ou
 }
 
 fn resend_all(edit network: Network, from: NodeName, resends: [Resend]) -> Text {
+  claim sends_only(old network, network, from, resends)
+
   var lines = ""
   for resend in resends {
+    invariant sends_only(old network, network, from, resends)
+
     lines += message_line("send", network.send(from, resend.container, resend.message))
   }
 
   lines
+}
+
+spec fn sends_only(before: Network, after: Network, from: NodeName, resends: [Resend]) -> Bool {
+  every id: Number {
+    after.message(id) == before.message(id)
+      or (before.message(id) is none
+        and after.message(id) is some(message)
+        and message.from == from
+        and resends.has(Resend { container: message.container, message: message.outgoing() }))
+  }
 }

@@ -32,7 +32,7 @@ pub fn Network.new() -> Network {
 
 // R13. A message goes into flight whatever the state of its link or its receiver.
 pub fn Network.send(edit self, from: NodeName, container: Container, sent: Outgoing) -> Message {
-  claim result.from == from and result.container == container and result.outgoing() == sent
+  claim (old self).addressed(from, container, sent) == result
   claim (old self).message(result.id) is none
   claim every id: Number {
     @message(id) == if id == result.id { some(result) } else { (old self).message(id) }
@@ -99,6 +99,17 @@ pub fn Network.heal(edit self, one: NodeName, other: NodeName) {
 
 // The message that's in flight under this ID.
 pub spec fn Network.message(self, id: Number) -> Message? { @in_flight.get(id) }
+
+// The message that would go into flight if a record sent this now.
+pub spec fn Network.addressed(
+  self,
+  from: NodeName,
+  container: Container,
+  sent: Outgoing?,
+) -> Message? {
+  Outgoing { to, kind, sequence } = try sent
+  Message { id: @next_id, from, to, kind, container, sequence }
+}
 
 pub spec fn Network.is_cut(self, one: NodeName, other: NodeName) -> Bool {
   @cut_links.has((one, other)) or @cut_links.has((other, one))

@@ -1,0 +1,167 @@
+// For claims: when the driver allows an event, and what that does to the records, the register and
+// the messages in flight.
+part of clusters
+
+// R1. A name that isn't a node's has met no container.
+spec fn Cluster.record(self, name: NodeName, container: Container) -> Record {
+  if @nodes.get(name) is some(node) { node.record(container) } else { Record.unmet() }
+}
+
+spec fn Cluster.is_up(self, name: NodeName) -> Bool {
+  @nodes.get(name) is some(node) and node.is_up
+}
+
+// R2 to R7, R13 and R15 to R17.
+spec fn Cluster.allows(self, event: Event) -> Bool {
+  match event {
+    :at_node(name, action) => @allows_action(name, action)
+    :restart(name) => not @is_up(name)
+    :deliver(id) | :deliver_copy(id) => @allows_delivery(id)
+    :drop(id) => @network.message(id) is not none
+    :split(one, other) | :heal(one, other) => one != other
+    :net => true
+    :audit(container) => @register.has(container)
+  }
+}
+
+spec fn Cluster.allows_action(self, name: NodeName, action: Action) -> Bool {
+  @is_up(name) and match action {
+    :add(container) => not @register.has(container)
+    :move(container) => @record(name, container).state is :held
+    :offer(container, target) => rules.may_offer(@record(name, container), name, target)
+    :decide(container, sequence, verdict) =>
+      rules.may_decide(@record(name, container), sequence, verdict)
+    :cancel(container, sequence) => rules.may_cancel(@record(name, container), sequence)
+    :show(_) | :tick | :crash => true
+  }
+}
+
+spec fn Cluster.allows_delivery(self, id: Number) -> Bool {
+  @network.message(id) is some(message)
+    and not @network.is_cut(message.from, message.to)
+    and @is_up(message.to)
+}
+
+// What an allowed event does.
+spec fn follows(before: Cluster, event: Event, after: Cluster) -> Bool {
+  match event {
+    :at_node(name, action) => follows_action(before, name, action, after)
+    :restart(name) => keeps_records(before, after) and only_resends(before, after, name)
+    :deliver(id) => delivers(before, id, after, removed: id)
+    :deliver_copy(id) => delivers(before, id, after, removed: none)
+    :drop(id) => keeps_records(before, after) and carries(before, after, none, removed: id)
+    :split(_, _) | :heal(_, _) =>
+      keeps_records(before, after) and carries(before, after, none, none)
+    :net | :audit(_) => identical(after, before)
+  }
+}
+
+spec fn follows_action(before: Cluster, name: NodeName, action: Action, after: Cluster) -> Bool {
+  match action {
+    :add(container) => adds(before, name, container, after)
+    :offer(container, target) => any outcome: Outcome {
+      rules.offers(before.record(name, container), target, after.record(name, container), outcome)
+        and steps(before, after, name, container, outcome, none)
+    }
+    :decide(container, sequence, verdict) => any outcome: Outcome {
+      rules.decides(
+        before.record(name, container),
+        sequence,
+        verdict,
+        after.record(name, container),
+        outcome,
+      ) and steps(before, after, name, container, outcome, none)
+    }
+    :cancel(container, _) => any outcome: Outcome {
+      rules.cancels(before.record(name, container), after.record(name, container), outcome)
+        and steps(before, after, name, container, outcome, none)
+    }
+    :move(_) | :show(_) => identical(after, before)
+    :tick => keeps_records(before, after) and only_resends(before, after, name)
+    :crash => keeps_records(before, after) and carries(before, after, none, none)
+  }
+}
+
+// R3.
+spec fn adds(before: Cluster, name: NodeName, container: Container, after: Cluster) -> Bool {
+  rules.starts_as(after.record(name, container), :held)
+    and keeps_other_records(before, after, name, container)
+    and carries(before, after, none, none)
+    and every other: Container {
+      after.register.has(other) == (other == container or before.register.has(other))
+    }
+}
+
+// R13. The message reaches its receiver's record of its container, and no other.
+spec fn delivers(before: Cluster, id: Number, after: Cluster, removed: Number?) -> Bool {
+  before.network.message(id) is some(message) and any outcome: Outcome {
+    (name, container) = (message.to, message.container)
+    rules.receives(
+      before.record(name, container),
+      message.incoming(),
+      after.record(name, container),
+      outcome,
+    ) and steps(before, after, name, container, outcome, removed)
+  }
+}
+
+// Only this record may have changed, and the step's message is in flight under the next ID.
+spec fn steps(
+  before: Cluster,
+  after: Cluster,
+  name: NodeName,
+  container: Container,
+  outcome: Outcome,
+  removed: Number?,
+) -> Bool {
+  keeps_other_records(before, after, name, container)
+    and identical(after.register, before.register)
+    and carries(before, after, before.network.addressed(name, container, outcome.sent), removed)
+}
+
+spec fn keeps_other_records(
+  before: Cluster,
+  after: Cluster,
+  name: NodeName,
+  container: Container,
+) -> Bool {
+  every n: NodeName {
+    every c: Container {
+      (n == name and c == container) or identical(after.record(n, c), before.record(n, c))
+    }
+  }
+}
+
+// P6, for a crash or a restart.
+spec fn keeps_records(before: Cluster, after: Cluster) -> Bool {
+  identical(after.register, before.register) and every name: NodeName {
+    every container: Container {
+      identical(after.record(name, container), before.record(name, container))
+    }
+  }
+}
+
+// R13. The messages in flight are as they were, but for one that's sent and one that's removed.
+spec fn carries(before: Cluster, after: Cluster, sent: Message?, removed: Number?) -> Bool {
+  every id: Number {
+    after.network.message(id)
+      == if sent?.id == id {
+        sent
+      } else if removed == id {
+        none
+      } else {
+        before.network.message(id)
+      }
+  }
+}
+
+// R14 and R15. No message is lost, and each new one is a resend for one of this node's waits.
+spec fn only_resends(before: Cluster, after: Cluster, name: NodeName) -> Bool {
+  every id: Number {
+    after.network.message(id) == before.network.message(id)
+      or (before.network.message(id) is none
+        and after.network.message(id) is some(message)
+        and message.from == name
+        and rules.resends(before.record(name, message.container), message.outgoing()))
+  }
+}
