@@ -1,5 +1,5 @@
 // The driver: it gives each event to a node or to the network, and carries messages between them.
-part event_rules
+part custody, event_rules
 
 import ./answers { flight_lines, message_line, view_line }
 import ./events { Action, Event }
@@ -7,7 +7,7 @@ import ./messages { Incoming, Message }
 import ./names { Container, NodeName, Number }
 import ./networks { Network }
 import ./nodes { Node, Resend }
-import ./records { Outcome, Record }
+import ./records { Outcome, Record, Verdict }
 import ./refusals { Refusal }
 import ./rules
 
@@ -19,11 +19,27 @@ pub type Cluster {
   claim every name, node in @nodes { node.name == name }
 
 pub fn Cluster.new(node_names: [NodeName]) -> Cluster {
+  claim result.is_sound()
+
   Cluster { nodes: Map.of(node_names, name => (name, Node(name))) }
 }
 
 // Returns the lines to print. The event may name only this cluster's nodes.
 pub fn Cluster.answer(edit self, event: Event) -> Text {
+  proved require @is_sound()
+  claim if (old self).allows(event) {
+    follows(old self, event, self)
+  } else {
+    identical(self, old self)
+  }
+
+  claim @is_sound() by {
+    if (old self).allows(event) { event_is_sound(old self, event, self) }
+  }
+
+  // P5.
+  claim @keeps_custody() by { sound_keeps_custody(self) }
+
   @apply(event) catch refusal { "no {refusal.reason}\n" }
 }
 

@@ -25,6 +25,7 @@ pub type Record {
   pub readonly decisions: Map<Number, Decision> = Map(),
 }
   claim if @state is :frozen(_) | :recalling(_) | :pending(_) { @sequence >= 1 }
+  claim every sequence, _ in @decisions { sequence <= @sequence }
 
 // Each case's name is the word that's printed.
 pub type Word =
@@ -123,6 +124,8 @@ pub fn Record.decide(edit self, sequence: Number, verdict: Verdict) -> Outcome {
 
 // Stores a new decision, and returns the message that announces it.
 fn Record.settle(edit self, sequence: Number, verdict: Verdict, take peer: NodeName) -> Outgoing {
+  proved require sequence >= @sequence
+
   @decisions[sequence] = Decision { verdict, offered_by: peer }
   @sequence = sequence
   @state = match verdict {
