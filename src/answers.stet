@@ -4,6 +4,8 @@ import ./names { Container }
 import ./nodes { Node }
 
 pub fn view_line(word: Str, node: Node, container: Container) -> Text {
+  claim result.starts_with(word)
+
   record = node.record(container)
   state = match record.state {
     :absent => "absent {record.sequence}"
@@ -22,7 +24,12 @@ pub fn message_line(word: Str, message: Message) -> Text {
 }
 
 pub fn flight_lines(messages: [Message]) -> Text {
+  claim result.starts_with("net")
+
   var lines = "net {messages.size}\n"
   for message in messages { lines += message_line("flight", message) }
   lines
 }
+
+// Whether the answer is a refusal.
+pub spec fn is_no(answer: Str) -> Bool { answer.starts_with("no ") }

@@ -1,7 +1,7 @@
 // The driver: it gives each event to a node or to the network, and carries messages between them.
 part custody, event_rules
 
-import ./answers { flight_lines, message_line, view_line }
+import ./answers { flight_lines, is_no, message_line, view_line }
 import ./events { Action, Event }
 import ./messages { Incoming, Message }
 import ./names { Container, NodeName, Number }
@@ -17,6 +17,14 @@ pub type Cluster {
   register: Set<Container> = Set(),  // Every container that was ever added.
 }
   claim every name, node in @nodes { node.name == name }
+  // P4, for every event.
+  claim every method {
+    every name: NodeName {
+      every container: Container {
+        rules.remembers((old self).record(name, container), @record(name, container))
+      }
+    }
+  }
 
 pub fn Cluster.new(node_names: [NodeName]) -> Cluster {
   claim result.is_sound()
@@ -37,6 +45,8 @@ pub fn Cluster.answer(edit self, event: Event) -> Text {
     if (old self).allows(event) { event_is_sound(old self, event, self) }
   }
 
+  claim is_no(result) == not (old self).allows(event)
+
   // P5.
   claim @keeps_custody() by { sound_keeps_custody(self) }
 
@@ -48,6 +58,7 @@ fn Cluster.apply(edit self, event: Event) -> Text {
   claim if fails { identical(self, old self) }
   claim succeeds == (old self).allows(event)
   claim if succeeds { follows(old self, event, self) }
+  claim if succeeds { not is_no(result) }
 
   match event {
     :at_node(name, action) => @act(name, action)
@@ -79,6 +90,7 @@ fn Cluster.act(edit self, name: NodeName, action: Action) -> Text {
   claim if fails { identical(self, old self) }
   claim succeeds == (old self).allows_action(name, action)
   claim if succeeds { follows_action(old self, name, action, self) }
+  claim if succeeds { not is_no(result) }
 
   edit node = @nodes[name]
   if not node.is_up { fail Refusal.down }
@@ -123,6 +135,8 @@ fn Cluster.restart(edit self, name: NodeName) -> Text {
     keeps_records(old self, self) and only_resends(old self, self, name)
   }
 
+  claim if succeeds { not is_no(result) }
+
   edit node = @nodes[name]
   if node.is_up { fail Refusal.up }
 
@@ -134,6 +148,7 @@ fn Cluster.deliver_copy(edit self, id: Number) -> Text {
   claim if fails { identical(self, old self) }
   claim succeeds == (old self).allows_delivery(id)
   claim if succeeds { delivers(old self, id, self, removed: none) }
+  claim if succeeds { not is_no(result) }
 
   message = @network.deliverable(id)
   edit node = @nodes[message.to]
@@ -146,6 +161,8 @@ fn Cluster.deliver_copy(edit self, id: Number) -> Text {
 
 // R17.
 fn Cluster.responsible_node(self, container: Container) -> NodeName {
+  claim if succeeds { @answers_for(result, container) }
+
   if not @register.has(container) { fail Refusal.no_container }
 
   responsible = @nodes.filter_map((name, node) => {
@@ -157,6 +174,10 @@ fn Cluster.responsible_node(self, container: Container) -> NodeName {
 }
 
 fn Cluster.is_responsible(self, node: Node, container: Container) -> Bool {
+  claim if identical(@nodes.get(node.name), some(node)) {
+    result == @answers_for(node.name, container)
+  }
+
   record = node.record(container)
   peer = record.awaited_peer() else return record.state is :held
   @nodes[peer].record(container).decisions.get(record.sequence)?.verdict != :accept
@@ -168,6 +189,8 @@ fn announce(edit network: Network, node: Node, container: Container, outcome: Ou
   claim every id: Number {
     network.message(id) == if message?.id == id { message } else { (old network).message(id) }
   }
+
+  claim not is_no(result)
 
   var lines = view_line(outcome.word.name, node, container)
   if outcome.sent is some(sent) {
