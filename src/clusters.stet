@@ -1,6 +1,7 @@
 // The driver: it gives each event to a node or to the network, and carries messages between them.
 part custody, event_rules
 
+import sorted
 import ./answers { flight_lines, is_no, message_line, view_line }
 import ./events { Action, Event }
 import ./messages { Incoming, Message }
@@ -17,6 +18,16 @@ pub type Cluster {
   register: Set<Container> = Set(),  // Every container that was ever added.
 }
   claim every name, node in @nodes { node.name == name }
+  // Nothing is kept about a container that was never added.
+  claim every _, node in @nodes {
+    every container, _ in node.records { @register.has(container) }
+  }
+  claim every id: Number {
+    if @network.message(id) is some(message) { @register.has(message.container) }
+  }
+  claim every method {
+    every name: NodeName { @has_node(name) == (old self).has_node(name) }
+  }
   // P4, for every event.
   claim every method {
     every name: NodeName {
@@ -28,13 +39,21 @@ pub type Cluster {
 
 pub fn Cluster.new(node_names: [NodeName]) -> Cluster {
   claim result.is_sound()
+  claim every name in node_names { result.has_node(name) }
 
   Cluster { nodes: Map.of(node_names, name => (name, Node(name))) }
 }
 
-// Returns the lines to print. The event may name only this cluster's nodes.
+// Returns the lines to print.
 pub fn Cluster.answer(edit self, event: Event) -> Text {
   proved require @is_sound()
+  proved require @knows(event)
+
+  // These panic if the IDs run out, if a tick finds a timer that has no wait, and at 2^48 entries.
+  claim never panics except [Network.send, nodes.resend, sorted.SortedMap.count_one_more]
+
+  // Each event is allowed, and changes records and messages, exactly as its rule says.
+  claim is_no(result) == not (old self).allows(event)
   claim if (old self).allows(event) {
     follows(old self, event, self)
   } else {
@@ -45,8 +64,6 @@ pub fn Cluster.answer(edit self, event: Event) -> Text {
     if (old self).allows(event) { event_is_sound(old self, event, self) }
   }
 
-  claim is_no(result) == not (old self).allows(event)
-
   // P5.
   claim @keeps_custody() by { sound_keeps_custody(self) }
 
@@ -54,6 +71,8 @@ pub fn Cluster.answer(edit self, event: Event) -> Text {
 }
 
 fn Cluster.apply(edit self, event: Event) -> Text {
+  proved require @is_sound(), @knows(event)
+
   // R2.
   claim if fails { identical(self, old self) }
   claim succeeds == (old self).allows(event)
@@ -87,6 +106,7 @@ fn Cluster.apply(edit self, event: Event) -> Text {
 }
 
 fn Cluster.act(edit self, name: NodeName, action: Action) -> Text {
+  proved require @has_node(name)
   claim if fails { identical(self, old self) }
   claim succeeds == (old self).allows_action(name, action)
   claim if succeeds { follows_action(old self, name, action, self) }
@@ -129,6 +149,7 @@ fn Cluster.act(edit self, name: NodeName, action: Action) -> Text {
 
 // R15.
 fn Cluster.restart(edit self, name: NodeName) -> Text {
+  proved require @has_node(name)
   claim if fails { identical(self, old self) }
   claim succeeds == not (old self).is_up(name)
   claim if succeeds {
@@ -145,12 +166,14 @@ fn Cluster.restart(edit self, name: NodeName) -> Text {
 
 // R13. The message stays in flight.
 fn Cluster.deliver_copy(edit self, id: Number) -> Text {
+  proved require @is_sound()
   claim if fails { identical(self, old self) }
   claim succeeds == (old self).allows_delivery(id)
   claim if succeeds { delivers(old self, id, self, removed: none) }
   claim if succeeds { not is_no(result) }
 
   message = @network.deliverable(id)
+  proof sound_facts(self, message.container)
   edit node = @nodes[message.to]
   if not node.is_up { fail Refusal.down }
 
@@ -161,22 +184,32 @@ fn Cluster.deliver_copy(edit self, id: Number) -> Text {
 
 // R17.
 fn Cluster.responsible_node(self, container: Container) -> NodeName {
+  proved require @is_sound()
+  claim never panics
   claim if succeeds { @answers_for(result, container) }
 
   if not @register.has(container) { fail Refusal.no_container }
 
-  responsible = @nodes.filter_map((name, node) => {
-    if @is_responsible(node, container) { some(copy name) } else { none }
-  })
+  proof sound_facts(self, container)
+  var responsible = List<NodeName>()
+  for name, node in @nodes {
+    invariant responsible.size <= 1
+    invariant every found in responsible { @answers_for(found, container) and not _rest.has(found) }
+    invariant every other: NodeName {
+      if @answers_for(other, container) { _rest.has(other) or responsible.size == 1 }
+    }
+
+    if @is_responsible(node, container) { responsible.push(name) }
+  }
 
   [name] = responsible else panic("exactly one node is responsible for a container (P5)")
   name
 }
 
 fn Cluster.is_responsible(self, node: Node, container: Container) -> Bool {
-  claim if identical(@nodes.get(node.name), some(node)) {
-    result == @answers_for(node.name, container)
-  }
+  proved require identical(@nodes.get(node.name), some(node)), @has_known_peers(container)
+  claim never panics
+  claim result == @answers_for(node.name, container)
 
   record = node.record(container)
   peer = record.awaited_peer() else return record.state is :held
@@ -221,4 +254,11 @@ spec fn sends_only(before: Network, after: Network, from: NodeName, resends: [Re
         and message.from == from
         and resends.has(Resend { container: message.container, message: message.outgoing() }))
   }
+}
+
+pub spec fn Cluster.has_node(self, name: NodeName) -> Bool { @nodes.has(name) }
+
+// Whether the event names only this cluster's nodes.
+pub spec fn Cluster.knows(self, event: Event) -> Bool {
+  every name in event.nodes() { @has_node(name) }
 }

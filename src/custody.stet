@@ -41,6 +41,7 @@ spec fn Cluster.is_sound_for(self, container: Container) -> Bool {
     and @has_one_leader(container)
     and @has_live_offers(container)
     and @has_true_messages(container)
+    and @has_known_peers(container)
 }
 
 // Some node answers for a container that was added, and no node has met one that wasn't.
@@ -91,6 +92,27 @@ spec fn Cluster.has_true_messages(self, container: Container) -> Bool {
   }
 }
 
+// Records and messages name only this cluster's nodes.
+spec fn Cluster.has_known_peers(self, container: Container) -> Bool {
+  (every name: NodeName {
+    record = @record(name, container)
+    (if record.state is :frozen(peer) | :recalling(peer) | :pending(peer) {
+      @has_node(peer)
+    } else {
+      true
+    }) and every _, decision in record.decisions { @has_node(decision.offered_by) }
+  })
+    and every id: Number {
+      if @network.message(id) is some(message) and message.container == container {
+        @has_node(message.from) and @has_node(message.to)
+      }
+    }
+}
+
+spec fn same_nodes(before: Cluster, after: Cluster) -> Bool {
+  every name: NodeName { after.has_node(name) == before.has_node(name) }
+}
+
 spec fn Cluster.awaits(
   self,
   name: NodeName,
@@ -117,6 +139,18 @@ proof fn sound_keeps_custody(cluster: Cluster) {
   }
 }
 
+// The parts of `is_sound` that rule out the driver's panics.
+proof fn sound_facts(cluster: Cluster, container: Container) {
+  require cluster.is_sound()
+  claim cluster.has_custodian(container),
+    cluster.has_one_leader(container),
+    cluster.has_known_peers(container)
+
+  prove cluster.is_sound_for(container)
+
+  unfold cluster.is_sound_for(container)
+}
+
 proof fn offer_is_sound(
   before: Cluster,
   name: NodeName,
@@ -125,7 +159,8 @@ proof fn offer_is_sound(
   outcome: Outcome,
   after: Cluster,
 ) {
-  require before.is_sound_for(container)
+  require before.is_sound_for(container), same_nodes(before, after)
+  require before.has_node(target)
   require rules.may_offer(before.record(name, container), name, target)
   require rules.offers(
     before.record(name, container),
@@ -145,6 +180,7 @@ proof fn offer_is_sound(
   prove after.has_one_leader(container)
   prove after.has_live_offers(container)
   prove after.has_true_messages(container)
+  prove after.has_known_peers(container)
 }
 
 proof fn cancel_is_sound(
@@ -154,7 +190,7 @@ proof fn cancel_is_sound(
   outcome: Outcome,
   after: Cluster,
 ) {
-  require before.is_sound_for(container)
+  require before.is_sound_for(container), same_nodes(before, after)
   require rules.cancels(before.record(name, container), after.record(name, container), outcome)
   require steps(before, after, name, container, outcome, none)
   claim after.is_sound_for(container)
@@ -168,6 +204,7 @@ proof fn cancel_is_sound(
   prove after.has_one_leader(container)
   prove after.has_live_offers(container)
   prove after.has_true_messages(container)
+  prove after.has_known_peers(container)
 }
 
 proof fn decide_is_sound(
@@ -179,7 +216,7 @@ proof fn decide_is_sound(
   outcome: Outcome,
   after: Cluster,
 ) {
-  require before.is_sound_for(container)
+  require before.is_sound_for(container), same_nodes(before, after)
   require rules.decides(
     before.record(name, container),
     sequence,
@@ -207,6 +244,7 @@ proof fn decide_is_sound(
   prove after.has_one_leader(container)
   prove after.has_live_offers(container)
   prove after.has_true_messages(container)
+  prove after.has_known_peers(container)
 }
 
 proof fn delivery_is_sound(
@@ -219,7 +257,9 @@ proof fn delivery_is_sound(
 ) {
   spec container = message.container
 
-  require before.is_sound_for(container), before.network.message(id) == message
+  require before.is_sound_for(container),
+    same_nodes(before, after),
+    before.network.message(id) == message
   require rules.receives(
     before.record(message.to, container),
     message.incoming(),
@@ -244,10 +284,13 @@ proof fn delivery_is_sound(
   prove after.has_one_leader(container)
   prove after.has_live_offers(container)
   prove after.has_true_messages(container)
+  prove after.has_known_peers(container)
 }
 
 proof fn add_is_sound(before: Cluster, name: NodeName, container: Container, after: Cluster) {
-  require before.is_sound_for(container), not before.register.has(container)
+  require before.is_sound_for(container),
+    same_nodes(before, after),
+    not before.register.has(container)
   require adds(before, name, container, after)
   claim after.is_sound_for(container)
 
@@ -257,12 +300,13 @@ proof fn add_is_sound(before: Cluster, name: NodeName, container: Container, aft
   prove after.has_one_leader(container)
   prove after.has_live_offers(container)
   prove after.has_true_messages(container)
+  prove after.has_known_peers(container)
 }
 
 // Covers a container whose records an event leaves alone, though it may lose or resend its
 // messages.
 proof fn rest_is_sound(before: Cluster, container: Container, after: Cluster) {
-  require before.is_sound_for(container)
+  require before.is_sound_for(container), same_nodes(before, after)
   require after.register.has(container) == before.register.has(container)
   require every name: NodeName {
     identical(after.record(name, container), before.record(name, container))
@@ -286,10 +330,12 @@ proof fn rest_is_sound(before: Cluster, container: Container, after: Cluster) {
   prove after.has_one_leader(container)
   prove after.has_live_offers(container)
   prove after.has_true_messages(container)
+  prove after.has_known_peers(container)
 }
 
 proof fn event_is_sound(before: Cluster, event: Event, after: Cluster) {
-  require before.is_sound(), before.allows(event), follows(before, event, after)
+  require before.is_sound(), same_nodes(before, after), before.knows(event)
+  require before.allows(event), follows(before, event, after)
   claim after.is_sound()
 
   unfold before.is_sound()
@@ -299,7 +345,8 @@ proof fn event_is_sound(before: Cluster, event: Event, after: Cluster) {
 }
 
 proof fn event_is_sound_for(before: Cluster, event: Event, container: Container, after: Cluster) {
-  require before.is_sound_for(container), before.allows(event), follows(before, event, after)
+  require before.is_sound_for(container), same_nodes(before, after), before.knows(event)
+  require before.allows(event), follows(before, event, after)
   claim after.is_sound_for(container)
 
   if event is :at_node(name, :add(added)) and added == container {

@@ -35,6 +35,10 @@ const blanks = ascii_set(" \t")
 
 // Reads a line that has no line ending. Returns none if it's blank or a comment.
 pub fn parse_line(line: [u8], known_nodes: Set<NodeName>) -> Event? {
+  claim if succeeds and result is some(event) {
+    every name in event.nodes() { known_nodes.has(name) }
+  }
+
   fields = leading_fields(line)
   word = try fields.first()
   if word.starts_with("#") { return none }
@@ -102,5 +106,14 @@ fn Event.names_only(self, nodes: Set<NodeName>) -> Bool {
       nodes.has(one) and nodes.has(other)
     :at_node(one, _) | :restart(one) => nodes.has(one)
     :deliver(_) | :deliver_copy(_) | :drop(_) | :net | :audit(_) => true
+  }
+}
+
+// The nodes that the event names.
+pub spec fn Event.nodes(self) -> [NodeName] {
+  match self {
+    :at_node(one, :offer(_, other)) | :split(one, other) | :heal(one, other) => [one, other]
+    :at_node(one, _) | :restart(one) => [one]
+    :deliver(_) | :deliver_copy(_) | :drop(_) | :net | :audit(_) => []
   }
 }

@@ -138,6 +138,7 @@ pub fn Node.restart(edit self) -> List<Resend> {
   // P6.
   claim identical(@records, old @records)
   claim @is_up
+  claim never panics
   claim every resent in result { rules.resends(@record(resent.container), resent.message) }
   claim every container, record in @records {
     if rules.is_waiting(record) {
