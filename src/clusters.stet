@@ -4,7 +4,7 @@ part custody, event_rules
 import sorted
 import ./answers { flight_lines, is_no, message_line, view_line }
 import ./events { Action, Event }
-import ./messages { Incoming, Message }
+import ./messages { Incoming, Message, Outgoing }
 import ./names { Container, NodeName, Number }
 import ./networks { Network }
 import ./nodes { Node, Resend }

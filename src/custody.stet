@@ -40,6 +40,7 @@ spec fn Cluster.is_sound_for(self, container: Container) -> Bool {
   @has_custodian(container)
     and @has_one_leader(container)
     and @has_live_offers(container)
+    and @has_willing_peers(container)
     and @has_true_messages(container)
     and @has_known_peers(container)
 }
@@ -72,6 +73,19 @@ spec fn Cluster.has_live_offers(self, container: Container) -> Bool {
     record = @record(name, container)
     if record.state is :pending(peer) {
       not record.decisions.has(record.sequence) and @awaits(peer, container, name, record.sequence)
+    }
+  }
+}
+
+// The peer of an undecided offer either has it pending, or will find its number fresh.
+spec fn Cluster.has_willing_peers(self, container: Container) -> Bool {
+  every name: NodeName {
+    record = @record(name, container)
+    if record.state is :frozen(peer) | :recalling(peer) {
+      theirs = @record(peer, container)
+      theirs.decisions.has(record.sequence)
+        or theirs.sequence < record.sequence
+        or (theirs.state == :pending(name) and theirs.sequence == record.sequence)
     }
   }
 }
@@ -124,6 +138,35 @@ spec fn Cluster.awaits(
   record.state is :frozen(awaited) | :recalling(awaited)
     and awaited == peer
     and record.sequence == sequence
+}
+
+// What P7 rests on: no history leaves a wait that can't end. Once a waiting record's resend
+// arrives, its peer either answers with a decision, or has the offer pending and may decide it
+// either way.
+pub proof fn no_wait_is_stuck(
+  cluster: Cluster,
+  name: NodeName,
+  container: Container,
+  resent: Outgoing,
+  after: Record,
+  outcome: Outcome,
+) {
+  spec message = Incoming { from: name, kind: resent.kind, sequence: resent.sequence }
+
+  require cluster.is_sound(), rules.resends(cluster.record(name, container), resent)
+  require rules.receives(cluster.record(resent.to, container), message, after, outcome)
+
+  claim if outcome.sent is some(reply) {
+    reply.to == name and reply.kind is :accepted | :refused and reply.sequence == resent.sequence
+  } else {
+    after.state == :pending(name)
+      and every verdict: Verdict { rules.may_decide(after, resent.sequence, verdict) }
+  }
+
+  prove cluster.is_sound_for(container)
+  unfold cluster.is_sound_for(container)
+  prove cluster.record(resent.to, container).decisions.has(resent.sequence)
+    or cluster.answers_for(name, container)
 }
 
 proof fn sound_keeps_custody(cluster: Cluster) {
@@ -179,6 +222,7 @@ proof fn offer_is_sound(
   prove after.has_custodian(container)
   prove after.has_one_leader(container)
   prove after.has_live_offers(container)
+  prove after.has_willing_peers(container)
   prove after.has_true_messages(container)
   prove after.has_known_peers(container)
 }
@@ -203,6 +247,7 @@ proof fn cancel_is_sound(
   prove after.has_custodian(container)
   prove after.has_one_leader(container)
   prove after.has_live_offers(container)
+  prove after.has_willing_peers(container)
   prove after.has_true_messages(container)
   prove after.has_known_peers(container)
 }
@@ -229,6 +274,12 @@ proof fn decide_is_sound(
   claim after.is_sound_for(container)
 
   unfold before.is_sound_for(container)
+  prove outcome.sent is some(sent) and before.has_node(sent.to)
+  prove before.has_node(name)
+  prove every _, decision in after.record(name, container).decisions {
+    before.has_node(decision.offered_by)
+  }
+
   if outcome.word is :accepted {
     prove before.record(name, container).state is :pending(peer)
       and before.answers_for(peer, container)
@@ -243,6 +294,7 @@ proof fn decide_is_sound(
   prove after.has_custodian(container)
   prove after.has_one_leader(container)
   prove after.has_live_offers(container)
+  prove after.has_willing_peers(container)
   prove after.has_true_messages(container)
   prove after.has_known_peers(container)
 }
@@ -271,6 +323,12 @@ proof fn delivery_is_sound(
   claim after.is_sound_for(container)
 
   unfold before.is_sound_for(container)
+
+  prove before.has_node(message.from) and before.has_node(message.to)
+  prove every _, decision in after.record(message.to, container).decisions {
+    before.has_node(decision.offered_by)
+  }
+
   if outcome.word is :received | :withdrawn {
     prove before.awaits(message.from, container, message.to, message.sequence)
     prove before.answers_for(message.from, container)
@@ -283,6 +341,7 @@ proof fn delivery_is_sound(
   prove after.has_custodian(container)
   prove after.has_one_leader(container)
   prove after.has_live_offers(container)
+  prove after.has_willing_peers(container)
   prove after.has_true_messages(container)
   prove after.has_known_peers(container)
 }
@@ -299,6 +358,7 @@ proof fn add_is_sound(before: Cluster, name: NodeName, container: Container, aft
   prove after.has_custodian(container)
   prove after.has_one_leader(container)
   prove after.has_live_offers(container)
+  prove after.has_willing_peers(container)
   prove after.has_true_messages(container)
   prove after.has_known_peers(container)
 }
@@ -329,6 +389,7 @@ proof fn rest_is_sound(before: Cluster, container: Container, after: Cluster) {
   prove after.has_custodian(container)
   prove after.has_one_leader(container)
   prove after.has_live_offers(container)
+  prove after.has_willing_peers(container)
   prove after.has_true_messages(container)
   prove after.has_known_peers(container)
 }
