@@ -238,8 +238,6 @@ fn resend_all(edit network: Network, from: NodeName, resends: [Resend]) -> Text 
 
   var lines = ""
   for resend in resends {
-    invariant sends_only(old network, network, from, resends)
-
     lines += message_line("send", network.send(from, resend.container, resend.message))
   }
 

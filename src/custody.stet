@@ -173,12 +173,8 @@ proof fn sound_keeps_custody(cluster: Cluster) {
   require cluster.is_sound()
   claim cluster.keeps_custody()
 
-  unfold cluster.is_sound()
   prove every container: Container {
     cluster.has_custodian(container) and cluster.has_one_leader(container)
-  } by {
-    prove cluster.is_sound_for(container)
-    unfold cluster.is_sound_for(container)
   }
 }
 
@@ -188,10 +184,6 @@ proof fn sound_facts(cluster: Cluster, container: Container) {
   claim cluster.has_custodian(container),
     cluster.has_one_leader(container),
     cluster.has_known_peers(container)
-
-  prove cluster.is_sound_for(container)
-
-  unfold cluster.is_sound_for(container)
 }
 
 proof fn offer_is_sound(
@@ -353,14 +345,11 @@ proof fn add_is_sound(before: Cluster, name: NodeName, container: Container, aft
   require adds(before, name, container, after)
   claim after.is_sound_for(container)
 
-  unfold before.is_sound_for(container)
   prove after.answers_for(name, container)
-  prove after.has_custodian(container)
   prove after.has_one_leader(container)
   prove after.has_live_offers(container)
   prove after.has_willing_peers(container)
   prove after.has_true_messages(container)
-  prove after.has_known_peers(container)
 }
 
 // Covers a container whose records an event leaves alone, though it may lose or resend its
@@ -382,16 +371,12 @@ proof fn rest_is_sound(before: Cluster, container: Container, after: Cluster) {
   claim after.is_sound_for(container)
 
   unfold before.is_sound_for(container)
-  prove every other: NodeName {
-    after.answers_for(other, container) == before.answers_for(other, container)
-  }
 
   prove after.has_custodian(container)
   prove after.has_one_leader(container)
   prove after.has_live_offers(container)
   prove after.has_willing_peers(container)
   prove after.has_true_messages(container)
-  prove after.has_known_peers(container)
 }
 
 proof fn event_is_sound(before: Cluster, event: Event, after: Cluster) {
@@ -399,7 +384,6 @@ proof fn event_is_sound(before: Cluster, event: Event, after: Cluster) {
   require before.allows(event), follows(before, event, after)
   claim after.is_sound()
 
-  unfold before.is_sound()
   prove every container: Container { after.is_sound_for(container) } by {
     event_is_sound_for(before, event, container, after)
   }
