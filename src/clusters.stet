@@ -1,5 +1,5 @@
 // The driver: it gives each event to a node or to the network, and carries messages between them.
-part custody, event_rules
+part custody, custody_lemmas, event_rules
 
 import sorted
 import ./answers { flight_lines, is_no, message_line, view_line }

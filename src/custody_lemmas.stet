@@ -1,0 +1,293 @@
+// The proof that every event keeps a cluster sound, with a lemma for each kind of step. It's about
+// the rules alone, and `Cluster.apply` is proved to follow those.
+part of clusters
+
+proof fn sound_keeps_custody(cluster: Cluster) {
+  require cluster.is_sound()
+  claim cluster.keeps_custody()
+
+  prove every container: Container {
+    cluster.has_custodian(container) and cluster.has_one_leader(container)
+  }
+}
+
+// The parts of `is_sound` that rule out the driver's panics.
+proof fn sound_facts(cluster: Cluster, container: Container) {
+  require cluster.is_sound()
+  claim cluster.has_custodian(container),
+    cluster.has_one_leader(container),
+    cluster.has_known_peers(container)
+}
+
+proof fn offer_is_sound(
+  before: Cluster,
+  name: NodeName,
+  container: Container,
+  target: NodeName,
+  outcome: Outcome,
+  after: Cluster,
+) {
+  require before.is_sound_for(container), same_nodes(before, after)
+  require before.has_node(target)
+  require rules.may_offer(before.record(name, container), name, target)
+  require rules.offers(
+    before.record(name, container),
+    target,
+    after.record(name, container),
+    outcome,
+  )
+  require steps(before, after, name, container, outcome, none)
+  claim after.is_sound_for(container)
+
+  unfold before.is_sound_for(container)
+  prove before.answers_for(name, container)
+
+  // The holder has the highest sequence, so the target can't have decided on the next one.
+  prove not before.record(target, container).decisions.has(after.record(name, container).sequence)
+  prove after.answers_for(name, container)
+  prove every other: NodeName { after.answers_for(other, container) == (other == name) }
+  prove after.has_custodian(container)
+  prove after.has_one_leader(container)
+  prove after.has_live_offers(container)
+  prove after.has_willing_peers(container)
+  prove after.has_true_messages(container)
+  prove after.has_known_peers(container)
+}
+
+proof fn cancel_is_sound(
+  before: Cluster,
+  name: NodeName,
+  container: Container,
+  outcome: Outcome,
+  after: Cluster,
+) {
+  require before.is_sound_for(container), same_nodes(before, after)
+  require rules.cancels(before.record(name, container), after.record(name, container), outcome)
+  require steps(before, after, name, container, outcome, none)
+  claim after.is_sound_for(container)
+
+  unfold before.is_sound_for(container)
+  prove every other: NodeName {
+    after.answers_for(other, container) == before.answers_for(other, container)
+  }
+
+  prove after.has_custodian(container)
+  prove after.has_one_leader(container)
+  prove after.has_live_offers(container)
+  prove after.has_willing_peers(container)
+  prove after.has_true_messages(container)
+  prove after.has_known_peers(container)
+}
+
+proof fn decide_is_sound(
+  before: Cluster,
+  name: NodeName,
+  container: Container,
+  sequence: Number,
+  verdict: Verdict,
+  outcome: Outcome,
+  after: Cluster,
+) {
+  require before.is_sound_for(container), same_nodes(before, after)
+  require rules.decides(
+    before.record(name, container),
+    sequence,
+    verdict,
+    after.record(name, container),
+    outcome,
+  )
+  require rules.may_decide(before.record(name, container), sequence, verdict)
+  require steps(before, after, name, container, outcome, none)
+  claim after.is_sound_for(container)
+
+  unfold before.is_sound_for(container)
+  prove outcome.sent is some(sent) and before.has_node(sent.to)
+  prove before.has_node(name)
+  prove every _, decision in after.record(name, container).decisions {
+    before.has_node(decision.offered_by)
+  }
+
+  // Only a new acceptance moves responsibility, and it takes it from the node that had it.
+  if outcome.word is :accepted {
+    prove before.record(name, container).state is :pending(peer)
+      and before.answers_for(peer, container)
+    prove every other: NodeName { after.answers_for(other, container) == (other == name) }
+    prove after.answers_for(name, container)
+  } else {
+    prove every other: NodeName {
+      after.answers_for(other, container) == before.answers_for(other, container)
+    }
+  }
+
+  prove after.has_custodian(container)
+  prove after.has_one_leader(container)
+  prove after.has_live_offers(container)
+  prove after.has_willing_peers(container)
+  prove after.has_true_messages(container)
+  prove after.has_known_peers(container)
+}
+
+proof fn delivery_is_sound(
+  before: Cluster,
+  id: Number,
+  message: Message,
+  outcome: Outcome,
+  removed: Number?,
+  after: Cluster,
+) {
+  spec container = message.container
+
+  require before.is_sound_for(container),
+    same_nodes(before, after),
+    before.network.message(id) == message
+  require rules.receives(
+    before.record(message.to, container),
+    message.incoming(),
+    after.record(message.to, container),
+    outcome,
+  )
+  require steps(before, after, message.to, container, outcome, removed)
+
+  claim after.is_sound_for(container)
+
+  unfold before.is_sound_for(container)
+
+  prove before.has_node(message.from) and before.has_node(message.to)
+  prove every _, decision in after.record(message.to, container).decisions {
+    before.has_node(decision.offered_by)
+  }
+
+  // An undecided OFFER or CANCEL comes from the responsible node, so a waiting receiver that gives
+  // up its own offer wasn't responsible.
+  if outcome.word is :received | :withdrawn {
+    prove before.awaits(message.from, container, message.to, message.sequence)
+    prove before.answers_for(message.from, container)
+  }
+
+  // No delivery moves responsibility.
+  prove every other: NodeName {
+    after.answers_for(other, container) == before.answers_for(other, container)
+  }
+
+  prove after.has_custodian(container)
+  prove after.has_one_leader(container)
+  prove after.has_live_offers(container)
+  prove after.has_willing_peers(container)
+  prove after.has_true_messages(container)
+  prove after.has_known_peers(container)
+}
+
+proof fn add_is_sound(before: Cluster, name: NodeName, container: Container, after: Cluster) {
+  require before.is_sound_for(container),
+    same_nodes(before, after),
+    not before.register.has(container)
+  require adds(before, name, container, after)
+  claim after.is_sound_for(container)
+
+  prove after.answers_for(name, container)
+  prove after.has_one_leader(container)
+  prove after.has_live_offers(container)
+  prove after.has_willing_peers(container)
+  prove after.has_true_messages(container)
+}
+
+// Covers a container whose records an event leaves alone, though it may lose or resend its
+// messages.
+proof fn rest_is_sound(before: Cluster, container: Container, after: Cluster) {
+  require before.is_sound_for(container), same_nodes(before, after)
+  require after.register.has(container) == before.register.has(container)
+  require every name: NodeName {
+    identical(after.record(name, container), before.record(name, container))
+  }
+
+  require every id: Number {
+    if after.network.message(id) is some(message) and message.container == container {
+      before.network.message(id) == message
+        or rules.resends(before.record(message.from, container), message.outgoing())
+    }
+  }
+
+  claim after.is_sound_for(container)
+
+  unfold before.is_sound_for(container)
+
+  prove after.has_custodian(container)
+  prove after.has_one_leader(container)
+  prove after.has_live_offers(container)
+  prove after.has_willing_peers(container)
+  prove after.has_true_messages(container)
+}
+
+proof fn event_is_sound(before: Cluster, event: Event, after: Cluster) {
+  require before.is_sound(), same_nodes(before, after), before.knows(event)
+  require before.allows(event), follows(before, event, after)
+  claim after.is_sound()
+
+  prove every container: Container { after.is_sound_for(container) } by {
+    event_is_sound_for(before, event, container, after)
+  }
+}
+
+proof fn event_is_sound_for(before: Cluster, event: Event, container: Container, after: Cluster) {
+  require before.is_sound_for(container), same_nodes(before, after), before.knows(event)
+  require before.allows(event), follows(before, event, after)
+  claim after.is_sound_for(container)
+
+  if event is :at_node(name, :add(added)) and added == container {
+    add_is_sound(before, name, container, after)
+  } else if event is :at_node(name, :offer(offered, target)) and offered == container {
+    prove every outcome: Outcome {
+      if rules.offers(
+        before.record(name, container),
+        target,
+        after.record(name, container),
+        outcome,
+      ) and steps(before, after, name, container, outcome, none) {
+        after.is_sound_for(container)
+      }
+    } by {
+      offer_is_sound(before, name, container, target, outcome, after)
+    }
+  } else if event is :at_node(name, :decide(decided, sequence, verdict)) and decided == container {
+    prove every outcome: Outcome {
+      if rules.decides(
+        before.record(name, container),
+        sequence,
+        verdict,
+        after.record(name, container),
+        outcome,
+      ) and steps(before, after, name, container, outcome, none) {
+        after.is_sound_for(container)
+      }
+    } by {
+      decide_is_sound(before, name, container, sequence, verdict, outcome, after)
+    }
+  } else if event is :at_node(name, :cancel(cancelled, _)) and cancelled == container {
+    prove every outcome: Outcome {
+      if rules.cancels(before.record(name, container), after.record(name, container), outcome)
+          and steps(before, after, name, container, outcome, none) {
+        after.is_sound_for(container)
+      }
+    } by {
+      cancel_is_sound(before, name, container, outcome, after)
+    }
+  } else if event is :deliver(id) | :deliver_copy(id)
+      and before.network.message(id) is some(message)
+      and message.container == container {
+    removed: Number? = if event is :deliver(_) { id } else { none }
+    prove every outcome: Outcome {
+      if rules.receives(
+        before.record(message.to, container),
+        message.incoming(),
+        after.record(message.to, container),
+        outcome,
+      ) and steps(before, after, message.to, container, outcome, removed) {
+        after.is_sound_for(container)
+      }
+    } by {
+      delivery_is_sound(before, id, message, outcome, removed, after)
+    }
+  } else {
+    rest_is_sound(before, container, after)
+  }
+}
