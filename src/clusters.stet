@@ -52,10 +52,10 @@ pub fn Cluster.answer(edit self, event: Event) -> Text {
   // These panic if the IDs run out, if a tick finds a timer that has no wait, and at 2^48 entries.
   claim never panics except [Network.send, nodes.resend, sorted.SortedMap.count_one_more]
 
-  // Each event is allowed, and changes records and messages, exactly as its rule says.
+  // Each event is allowed, and changes the cluster, just as its rule says.
   claim is_no(result) == not (old self).allows(event)
   claim if (old self).allows(event) {
-    follows(old self, event, self)
+    follows(old self, event, self) and switches(old self, event, self)
   } else {
     identical(self, old self)
   }
@@ -77,6 +77,7 @@ fn Cluster.apply(edit self, event: Event) -> Text {
   claim if fails { identical(self, old self) }
   claim succeeds == (old self).allows(event)
   claim if succeeds { follows(old self, event, self) }
+  claim if succeeds { switches(old self, event, self) }
   claim if succeeds { not is_no(result) }
 
   match event {
@@ -110,6 +111,7 @@ fn Cluster.act(edit self, name: NodeName, action: Action) -> Text {
   claim if fails { identical(self, old self) }
   claim succeeds == (old self).allows_action(name, action)
   claim if succeeds { follows_action(old self, name, action, self) }
+  claim if succeeds { switches(old self, :at_node(name, action), self) }
   claim if succeeds { not is_no(result) }
 
   edit node = @nodes[name]
@@ -156,6 +158,7 @@ fn Cluster.restart(edit self, name: NodeName) -> Text {
     keeps_records(old self, self) and only_resends(old self, self, name)
   }
 
+  claim if succeeds { switches(old self, :restart(name), self) }
   claim if succeeds { not is_no(result) }
 
   edit node = @nodes[name]
@@ -170,6 +173,7 @@ fn Cluster.deliver_copy(edit self, id: Number) -> Text {
   claim if fails { identical(self, old self) }
   claim succeeds == (old self).allows_delivery(id)
   claim if succeeds { delivers(old self, id, self, removed: none) }
+  claim if succeeds { switches(old self, :deliver_copy(id), self) }
   claim if succeeds { not is_no(result) }
 
   message = @network.deliverable(id)
@@ -223,6 +227,7 @@ fn announce(edit network: Network, node: Node, container: Container, outcome: Ou
     network.message(id) == if message?.id == id { message } else { (old network).message(id) }
   }
 
+  claim network.has_links_of(old network)
   claim not is_no(result)
 
   var lines = view_line(outcome.word.name, node, container)
@@ -235,6 +240,7 @@ fn announce(edit network: Network, node: Node, container: Container, outcome: Ou
 
 fn resend_all(edit network: Network, from: NodeName, resends: [Resend]) -> Text {
   claim sends_only(old network, network, from, resends)
+  claim network.has_links_of(old network)
 
   var lines = ""
   for resend in resends {

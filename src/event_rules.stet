@@ -1,5 +1,5 @@
-// For claims: when the driver allows an event, and what that does to the records, the register and
-// the messages in flight.
+// For claims: when the driver allows an event, and what that does to the records, the register, the
+// messages in flight, the links and which nodes are up.
 part of clusters
 
 // R1. A name that isn't a node's has met no container.
@@ -42,7 +42,7 @@ spec fn Cluster.allows_delivery(self, id: Number) -> Bool {
     and @is_up(message.to)
 }
 
-// What an allowed event does.
+// What an allowed event does to the records, the register and the messages.
 spec fn follows(before: Cluster, event: Event, after: Cluster) -> Bool {
   match event {
     :at_node(name, action) => follows_action(before, name, action, after)
@@ -164,4 +164,40 @@ spec fn only_resends(before: Cluster, after: Cluster, name: NodeName) -> Bool {
         and message.from == name
         and rules.resends(before.record(name, message.container), message.outgoing()))
   }
+}
+
+// R15 and R16. Only these four events change which nodes are up or which links are cut.
+spec fn switches(before: Cluster, event: Event, after: Cluster) -> Bool {
+  match event {
+    :at_node(name, :crash) => sets_up(before, after, name, false) and keeps_links(before, after)
+    :restart(name) => sets_up(before, after, name, true) and keeps_links(before, after)
+    :split(one, other) => keeps_up(before, after) and sets_cut(before, after, one, other, true)
+    :heal(one, other) => keeps_up(before, after) and sets_cut(before, after, one, other, false)
+    else => keeps_up(before, after) and keeps_links(before, after)
+  }
+}
+
+spec fn keeps_up(before: Cluster, after: Cluster) -> Bool {
+  every name: NodeName { after.is_up(name) == before.is_up(name) }
+}
+
+spec fn sets_up(before: Cluster, after: Cluster, name: NodeName, is_up: Bool) -> Bool {
+  every n: NodeName {
+    after.is_up(n) == if n == name { is_up } else { before.is_up(n) }
+  }
+}
+
+spec fn keeps_links(before: Cluster, after: Cluster) -> Bool {
+  after.network.has_links_of(before.network)
+}
+
+spec fn sets_cut(
+  before: Cluster,
+  after: Cluster,
+  one: NodeName,
+  other: NodeName,
+  is_cut: Bool,
+) -> Bool {
+  after.network.is_cut(one, other) == is_cut
+    and networks.keeps_other_links(before.network, after.network, one, other)
 }

@@ -15,7 +15,7 @@ pub type Network {
     if @in_flight.get(id) is some(message) { message.id == id and id < @next_id }
   }
   claim every link in @cut_links { link.0 < link.1 }
-  claim every method except [split, heal] { identical(@cut_links, old @cut_links) }
+  claim every method except [split, heal] { @has_links_of(old self) }
 
 // The names are in ASCII order, so that both directions are one link.
 type Link = (NodeName, NodeName)
@@ -115,7 +115,16 @@ pub spec fn Network.is_cut(self, one: NodeName, other: NodeName) -> Bool {
   @cut_links.has((one, other)) or @cut_links.has((other, one))
 }
 
-spec fn keeps_other_links(before: Network, after: Network, one: NodeName, other: NodeName) -> Bool {
+pub spec fn Network.has_links_of(self, other: Network) -> Bool {
+  identical(@cut_links, other.cut_links)
+}
+
+pub spec fn keeps_other_links(
+  before: Network,
+  after: Network,
+  one: NodeName,
+  other: NodeName,
+) -> Bool {
   every link: Link {
     link == (one, other)
       or link == (other, one)
