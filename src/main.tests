@@ -44,6 +44,13 @@ test "lines end in LF or CR LF, and the last may have no end" with scenarios {
   })
 }
 
+test "a skipped line leaves the records and the messages as they were" with scenarios {
+  with_tool(() => {
+    expect run_command("a b", input: "add a C\n\noffer a C b\n# c\n \t\ndeliver 1\n").stdout
+      == "added a C held 0\noffered a C frozen 1 b\nsend 1 a b OFFER C 1\nreceived b C pending 1 a\n"
+  })
+}
+
 test "each answer is written before the next line is awaited" with scenarios {
   with_tool(() => {
     process = start_command("a b")

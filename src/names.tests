@@ -27,3 +27,18 @@ test "other numbers are refused" {
   field = each("", "0", "01", "+1", "-1", "1.0", "1_0", "1a", "1000000000000000", "9".repeat(40))
   expect parse_number(field) is none
 }
+
+test "each byte is allowed in a field exactly where the spec lists it" {
+  letters = "abcdefghijklmnopqrstuvwxyz"
+  capitals = "ABCDEFGHIJKLMNOPQRSTUVWXYZ"
+  digits = "0123456789"
+  for value in 0..=255 {
+    byte = u8(value)
+    expect (parse_node([byte, 'a']) is not none) == letters.bytes.has(byte)
+    expect (parse_node(['a', byte]) is not none) == "{letters}{digits}-".bytes.has(byte)
+    expect (parse_container([byte, 'A']) is not none) == "{capitals}{digits}".bytes.has(byte)
+    expect (parse_container(['A', byte]) is not none) == "{capitals}{digits}".bytes.has(byte)
+    expect (parse_number([byte, '1']) is not none) == "123456789".bytes.has(byte)
+    expect (parse_number(['1', byte]) is not none) == digits.bytes.has(byte)
+  }
+}

@@ -1,4 +1,6 @@
 fn record_at(state: State, sequence: Sequence) -> Record {
+  require sequence >= 1 or state is :absent | :held
+
   Record { ..Record.unmet(), state, sequence }
 }
 
@@ -32,6 +34,9 @@ test "the last sequence number can be used, and none after it" {
 
   record.state = :held
   expect record.offer("ramp", "shed") fails Refusal.exhausted
+
+  // No history through the driver is long enough to print this reason.
+  expect Refusal.exhausted.reason == "exhausted"
 }
 
 fn outcome(word: Word, to: Str, kind: Kind, sequence: Number) -> Outcome {
