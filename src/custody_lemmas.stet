@@ -5,10 +5,6 @@ part of clusters
 proof fn sound_keeps_custody(cluster: Cluster) {
   require cluster.is_sound()
   claim cluster.keeps_custody()
-
-  prove every container: Container {
-    cluster.has_custodian(container) and cluster.has_one_leader(container)
-  }
 }
 
 // The parts of `is_sound` that rule out the driver's panics.
@@ -209,9 +205,6 @@ proof fn rest_is_sound(before: Cluster, container: Container, after: Cluster) {
 
   claim after.is_sound_for(container)
 
-  unfold before.is_sound_for(container)
-
-  prove after.has_custodian(container)
   prove after.has_one_leader(container)
   prove after.has_live_offers(container)
   prove after.has_willing_peers(container)
