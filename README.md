@@ -79,4 +79,4 @@ Each of these would be a panic:
 - Reading arguments and lines, the failures, and that main gives each event to one cluster and prints its
   answer: by examples, and by trying every byte in each kind of field.
 - Size: test/large.py runs 64 nodes through 200,000 handovers of one container, 200,000 waits at once,
-  and lines of 40 MB. Each takes under a second.
+  and lines of 40 MB. Each takes about a second or less.
