@@ -20,3 +20,9 @@ printf 'net\ntick dock\nnet\n' | expect 2 'net 0\n' 'line 2: unknown-node\n' ram
 expect 2 '' 'arguments: missing\n' ramp < /dev/null
 expect 2 '' 'arguments: malformed\n' ramp "$(printf '\377')" < /dev/null
 expect 1 '' "standard input: it's a folder\n" ramp shed < .
+
+# Exit 2 would say that the earlier answer stands.
+code=0
+printf 'add ramp C1\noops\n' | "$PROGRAM" ramp shed > /dev/full 2> err || code=$?
+echo 'standard output: the disk is full' | diff - err
+[ "$code" = 1 ] || { echo "expected exit 1, got $code"; exit 1; }
