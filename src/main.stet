@@ -46,6 +46,10 @@ fn report(exit_code: u8, message: Str) -> u8 {
 }
 
 fn main() -> u8 {
+  // Exits 0 and 2 say that the answers stand, so they need `with_stdout`'s word that none was lost.
+  claim if result != 1 { io.with_stdout never failed }
+  claim never uses Stdout except [io.with_stdout]
+
   node_names = parse_arguments(Env.args()) catch fault {
     return report(2, "arguments: {fault.reason}")
   }
