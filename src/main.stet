@@ -26,18 +26,22 @@ fn parse_arguments(arguments: [Setting]) -> Set<NodeName> {
   node_names
 }
 
-fn answer_input(node_names: Set<NodeName>, print: fn([u8]) fails io.Error) {
+// Returns the faulty line that it stopped at, if any. Failing with that would keep `with_stdout`
+// from reporting earlier answers that were lost.
+fn answer_input(node_names: Set<NodeName>, print: fn([u8]) fails io.Error) -> FaultyLine? {
   var cluster = Cluster(node_names.keys())
 
   // `io.each_stdin_line` would drop a byte-order mark, which the spec makes malformed.
   var lines = LineReader.new(system.no_limit)
   while lines.next(() => io.read_stdin_chunk()) {
     event = events.parse_line(lines.line(), node_names) catch fault {
-      fail FaultyLine { number: lines.number, fault }
+      return FaultyLine { number: lines.number, fault }
     }
 
     if event is some(found) { print(cluster.answer(found)) }
   }
+
+  none
 }
 
 fn report(exit_code: u8, message: Str) -> u8 {
@@ -54,13 +58,14 @@ fn main() -> u8 {
     return report(2, "arguments: {fault.reason}")
   }
 
-  io.with_stdout(print => answer_input(node_names, print)) catch failure {
+  var faulty_line: FaultyLine? = none
+  io.with_stdout(print => { faulty_line = answer_input(node_names, print) }) catch failure {
     return match failure {
-      FaultyLine(line) => report(2, "line {line.number}: {line.fault.reason}")
       io.Error(error) => report(1, error.unquoted())
       LineTooLong(_) => panic("lines have no limit")
     }
   }
 
-  0
+  line = faulty_line else return 0
+  report(2, "line {line.number}: {line.fault.reason}")
 }
