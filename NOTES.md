@@ -5,7 +5,14 @@
   not as the verdict REFUSED, which R6 says is stored.
 - The spec doesn't say what happens if input can't be read or output can't be written. The program
   prints one line, such as `standard output: the disk is full`, and exits 1, so that 2 always means a
-  fault that the spec lists. A closed output pipe ends it quietly with 141.
+  fault that the spec lists. Lost output wins over a faulty line after it, and is reported by the next
+  answer or the end of the run. A closed output pipe ends it quietly with 141.
+- What should happen when message IDs run out? The spec gives them 15 digits, but no limit on messages.
+  After ID 999999999999998, one short of the largest, the next sending panics with exit 101. That takes
+  years of nonstop input. The alternative is a `no exhausted`, as for sequences.
+- Should an input file be read only as far as its size at the start? It's read on as it grows, so
+  `custody a b < f >> f` reads its own answers. Most are malformed as events, but `split a b` repeats
+  until the disk is full. Stopping at the first size would leave out events that are added meanwhile.
 
 ## Rules that must always hold
 1. Two nodes never both have the right to move a container, and exactly one answers for it (P5).

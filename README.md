@@ -63,11 +63,14 @@ Toward **P7**, which as a whole is only tested:
 The driver's proofs begin at an event that has been read, and end at the records, the messages in flight
 and whether the answer begins with `no`.
 
+Of main: if the library that writes the answers reports a failure, the exit code is 1, and never 0 or 2.
+Answers have no other way out.
+
 ## Checked at run time
 Each of these would be a panic:
 - A tick checks that each timer that runs out belongs to a waiting record. That can't fail if the sorted
   map visits only its own keys, which its library tests but doesn't prove.
-- Message IDs have 15 digits, and a sorted map holds 2^48 entries.
+- A run sends at most 999999999999998 messages, and a sorted map holds 2^48 entries.
 
 ## What's only tested
 - **P7** (every wait ends once the network works): on random histories. Those check P5 and P6 again, and
@@ -78,5 +81,6 @@ Each of these would be a panic:
   plain model of the spec.
 - Reading arguments and lines, the failures, and that main gives each event to one cluster and prints its
   answer: by examples, and by trying every byte in each kind of field.
+- That a full disk is noticed and reported: by test/run.sh.
 - Size: test/large.py runs 64 nodes through 200,000 handovers of one container, 200,000 waits at once,
   and lines of 40 MB. Each takes about a second or less.
