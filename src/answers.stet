@@ -19,8 +19,10 @@ pub fn view_line(word: Str, node: Node, container: Container) -> Text {
 }
 
 pub fn message_line(word: Str, message: Message) -> Text {
-  Message { id, from, to, kind, container, sequence } = message
-  "{word} {id} {from} {to} {kind.word} {container} {sequence}\n"
+  Message { id, from, to, kind, subject } = message
+  match subject {
+    :single(container, sequence) => "{word} {id} {from} {to} {kind.word} {container} {sequence}\n"
+  }
 }
 
 pub fn flight_lines(messages: [Message]) -> Text {

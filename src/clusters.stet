@@ -4,10 +4,10 @@ part custody, custody_lemmas, event_rules
 import sorted
 import ./answers { flight_lines, is_no, message_line, view_line }
 import ./events { Action, Event }
-import ./messages { Incoming, Message, Outgoing }
+import ./messages { Draft, Incoming, Message, Outgoing }
 import ./names { Container, NodeName, Number }
 import ./networks { Network }
-import ./nodes { Node, Resend }
+import ./nodes { Node }
 import ./records { Outcome, Record, Verdict }
 import ./refusals { Refusal }
 import ./rules
@@ -23,7 +23,11 @@ pub type Cluster {
     every container, _ in node.records { @register.has(container) }
   }
   claim every id: Number {
-    if @network.message(id) is some(message) { @register.has(message.container) }
+    every container: Container {
+      if @network.message(id) is some(message) and message.subject.sequence(container) is not none {
+        @register.has(container)
+      }
+    }
   }
   claim every method {
     every name: NodeName { @has_node(name) == (old self).has_node(name) }
@@ -177,13 +181,16 @@ fn Cluster.deliver_copy(edit self, id: Number) -> Text {
   claim if succeeds { not is_no(result) }
 
   message = @network.deliverable(id)
-  proof sound_facts(self, message.container)
   edit node = @nodes[message.to]
   if not node.is_up { fail Refusal.down }
 
-  incoming = Incoming { from: message.from, kind: message.kind, sequence: message.sequence }
-  outcome = node.receive(message.container, incoming)
-  announce(edit @network, node, message.container, outcome)
+  Message { from, kind, subject, .. } = message
+  match subject {
+    :single(container, sequence) => {
+      outcome = node.receive(container, Incoming { from, kind, sequence })
+      announce(edit @network, node, container, outcome)
+    }
+  }
 }
 
 // R17.
@@ -222,9 +229,12 @@ fn Cluster.is_responsible(self, node: Node, container: Container) -> Bool {
 
 // Sends the message of a step that the node has stored, and returns the lines that report both.
 fn announce(edit network: Network, node: Node, container: Container, outcome: Outcome) -> Text {
-  spec message = (old network).addressed(node.name, container, outcome.sent)
+  spec message = (old network).addressed(node.name, outcome.sent?.about(container))
   claim every id: Number {
-    network.message(id) == if message?.id == id { message } else { (old network).message(id) }
+    identical(
+      network.message(id),
+      if message?.id == id { message } else { (old network).message(id) },
+    )
   }
 
   claim network.has_links_of(old network)
@@ -232,31 +242,29 @@ fn announce(edit network: Network, node: Node, container: Container, outcome: Ou
 
   var lines = view_line(outcome.word.name, node, container)
   if outcome.sent is some(sent) {
-    lines += message_line("send", network.send(node.name, container, sent))
+    lines += message_line("send", network.send(node.name, sent.about(container)))
   }
 
   lines
 }
 
-fn resend_all(edit network: Network, from: NodeName, resends: [Resend]) -> Text {
+fn resend_all(edit network: Network, from: NodeName, resends: [Draft]) -> Text {
   claim sends_only(old network, network, from, resends)
   claim network.has_links_of(old network)
 
   var lines = ""
-  for resend in resends {
-    lines += message_line("send", network.send(from, resend.container, resend.message))
-  }
+  for resend in resends { lines += message_line("send", network.send(from, resend)) }
 
   lines
 }
 
-spec fn sends_only(before: Network, after: Network, from: NodeName, resends: [Resend]) -> Bool {
+spec fn sends_only(before: Network, after: Network, from: NodeName, resends: [Draft]) -> Bool {
   every id: Number {
-    after.message(id) == before.message(id)
+    identical(after.message(id), before.message(id))
       or (before.message(id) is none
         and after.message(id) is some(message)
         and message.from == from
-        and resends.has(Resend { container: message.container, message: message.outgoing() }))
+        and any draft in resends { identical(draft, message.draft()) })
   }
 }
 

@@ -70,9 +70,10 @@ fn pick(edit rng: Rng, choices: [Text]) -> Text { choices[rng.below(choices.size
 fn Cluster.random_message_id(self, edit rng: Rng) -> Int {
   wants_news = rng.chance(0.5)
   candidates = @network.messages().filter(message => {
-    record = @nodes[message.to].record(message.container)
-    is_awaited = message.sequence == record.sequence and record.awaited_peer() == message.from
-    not wants_news or is_awaited or message.sequence > record.sequence
+    :single(container, sequence) = message.subject
+    record = @nodes[message.to].record(container)
+    is_awaited = sequence == record.sequence and record.awaited_peer() == message.from
+    not wants_news or is_awaited or sequence > record.sequence
   })
 
   rng.choice(candidates)?.id else rng.between(1, 99)

@@ -94,8 +94,9 @@ spec fn Cluster.has_willing_peers(self, container: Container) -> Bool {
 // CANCEL is either decided or still awaited.
 spec fn Cluster.has_true_messages(self, container: Container) -> Bool {
   every id: Number {
-    if @network.message(id) is some(message) and message.container == container {
-      Message { from, to, kind, sequence, .. } = message
+    if @network.message(id) is some(message)
+        and message.subject.sequence(container) is some(sequence) {
+      Message { from, to, kind, .. } = message
       if kind is :offer | :cancel {
         @record(to, container).decisions.has(sequence) or @awaits(from, container, to, sequence)
       } else {
@@ -117,7 +118,7 @@ spec fn Cluster.has_known_peers(self, container: Container) -> Bool {
     }) and every _, decision in record.decisions { @has_node(decision.offered_by) }
   })
     and every id: Number {
-      if @network.message(id) is some(message) and message.container == container {
+      if @network.message(id) is some(message) and message.subject.sequence(container) is not none {
         @has_node(message.from) and @has_node(message.to)
       }
     }

@@ -127,18 +127,19 @@ proof fn delivery_is_sound(
   before: Cluster,
   id: Number,
   message: Message,
+  container: Container,
+  sequence: Number,
   outcome: Outcome,
   removed: Number?,
   after: Cluster,
 ) {
-  spec container = message.container
-
   require before.is_sound_for(container),
     same_nodes(before, after),
-    before.network.message(id) == message
+    identical(before.network.message(id), some(message)),
+    message.subject.sequence(container) == sequence
   require rules.receives(
     before.record(message.to, container),
-    message.incoming(),
+    message.incoming(sequence),
     after.record(message.to, container),
     outcome,
   )
@@ -156,7 +157,7 @@ proof fn delivery_is_sound(
   // An undecided OFFER or CANCEL comes from the responsible node, so a waiting receiver that gives
   // up its own offer wasn't responsible.
   if outcome.word is :received | :withdrawn {
-    prove before.awaits(message.from, container, message.to, message.sequence)
+    prove before.awaits(message.from, container, message.to, sequence)
     prove before.answers_for(message.from, container)
   }
 
@@ -197,9 +198,14 @@ proof fn rest_is_sound(before: Cluster, container: Container, after: Cluster) {
   }
 
   require every id: Number {
-    if after.network.message(id) is some(message) and message.container == container {
-      before.network.message(id) == message
-        or rules.resends(before.record(message.from, container), message.outgoing())
+    if after.network.message(id) is some(message)
+        and message.subject.sequence(container) is some(sequence) {
+      identical(before.network.message(id), some(message))
+        or rules.resends(before.record(message.from, container), Outgoing {
+          to: message.to,
+          kind: message.kind,
+          sequence,
+        })
     }
   }
 
@@ -266,19 +272,19 @@ proof fn event_is_sound_for(before: Cluster, event: Event, container: Container,
     }
   } else if event is :deliver(id) | :deliver_copy(id)
       and before.network.message(id) is some(message)
-      and message.container == container {
+      and message.subject.sequence(container) is some(sequence) {
     removed: Number? = if event is :deliver(_) { id } else { none }
     prove every outcome: Outcome {
       if rules.receives(
         before.record(message.to, container),
-        message.incoming(),
+        message.incoming(sequence),
         after.record(message.to, container),
         outcome,
       ) and steps(before, after, message.to, container, outcome, removed) {
         after.is_sound_for(container)
       }
     } by {
-      delivery_is_sound(before, id, message, outcome, removed, after)
+      delivery_is_sound(before, id, message, container, sequence, outcome, removed, after)
     }
   } else {
     rest_is_sound(before, container, after)

@@ -94,14 +94,17 @@ spec fn adds(before: Cluster, name: NodeName, container: Container, after: Clust
 
 // R13. The message reaches its receiver's record of its container, and no other.
 spec fn delivers(before: Cluster, id: Number, after: Cluster, removed: Number?) -> Bool {
-  before.network.message(id) is some(message) and any outcome: Outcome {
-    (name, container) = (message.to, message.container)
-    rules.receives(
-      before.record(name, container),
-      message.incoming(),
-      after.record(name, container),
-      outcome,
-    ) and steps(before, after, name, container, outcome, removed)
+  message = before.network.message(id) else return false
+  name = message.to
+  match message.subject {
+    :single(container, sequence) => any outcome: Outcome {
+      rules.receives(
+        before.record(name, container),
+        message.incoming(sequence),
+        after.record(name, container),
+        outcome,
+      ) and steps(before, after, name, container, outcome, removed)
+    }
   }
 }
 
@@ -116,7 +119,12 @@ spec fn steps(
 ) -> Bool {
   keeps_other_records(before, after, name, container)
     and identical(after.register, before.register)
-    and carries(before, after, before.network.addressed(name, container, outcome.sent), removed)
+    and carries(
+      before,
+      after,
+      before.network.addressed(name, outcome.sent?.about(container)),
+      removed,
+    )
 }
 
 spec fn keeps_other_records(
@@ -144,25 +152,20 @@ spec fn keeps_records(before: Cluster, after: Cluster) -> Bool {
 // R13. The messages in flight are as they were, but for one that's sent and one that's removed.
 spec fn carries(before: Cluster, after: Cluster, sent: Message?, removed: Number?) -> Bool {
   every id: Number {
-    after.network.message(id)
-      == if sent?.id == id {
-        sent
-      } else if removed == id {
-        none
-      } else {
-        before.network.message(id)
-      }
+    kept = if removed == id { none } else { before.network.message(id) }
+    identical(after.network.message(id), if sent?.id == id { sent } else { kept })
   }
 }
 
 // R14 and R15. No message is lost, and each new one is a resend for one of this node's waits.
 spec fn only_resends(before: Cluster, after: Cluster, name: NodeName) -> Bool {
   every id: Number {
-    after.network.message(id) == before.network.message(id)
+    identical(after.network.message(id), before.network.message(id))
       or (before.network.message(id) is none
         and after.network.message(id) is some(message)
         and message.from == name
-        and rules.resends(before.record(name, message.container), message.outgoing()))
+        and before.nodes.get(name) is some(node)
+        and node.resends(message.draft()))
   }
 }
 

@@ -13,21 +13,29 @@ pub table Kind | word: Str {
 pub data Outgoing { to: NodeName, kind: Kind, sequence: Number }
 pub data Incoming { from: NodeName, kind: Kind, sequence: Number }
 
+// What a message is about.
+pub type Subject = | single(Container, Number)
+
+// A message as a node hands it to the network.
+pub data Draft { to: NodeName, kind: Kind, subject: Subject }
+
 // A message as the network carries it.
-pub data Message {
-  id: Number,
-  from: NodeName,
-  to: NodeName,
-  kind: Kind,
-  container: Container,
-  sequence: Number,
+pub data Message { id: Number, from: NodeName, to: NodeName, kind: Kind, subject: Subject }
+
+pub fn Outgoing.about(self, container: Container) -> Draft {
+  Draft { to: @to, kind: @kind, subject: :single(container, @sequence) }
 }
 
-// The message as its sender's record sent it, and as its receiver's record gets it.
-pub spec fn Message.outgoing(self) -> Outgoing {
-  Outgoing { to: @to, kind: @kind, sequence: @sequence }
+// The sequence that's named for this container, if it's one of the subject's.
+pub spec fn Subject.sequence(self, container: Container) -> Number? {
+  match self {
+    :single(named, sequence) => if named == container { sequence } else { none }
+  }
 }
 
-pub spec fn Message.incoming(self) -> Incoming {
-  Incoming { from: @from, kind: @kind, sequence: @sequence }
+pub spec fn Message.draft(self) -> Draft { Draft { to: @to, kind: @kind, subject: @subject } }
+
+// The message as its receiver's record of one container gets it.
+pub spec fn Message.incoming(self, sequence: Number) -> Incoming {
+  Incoming { from: @from, kind: @kind, sequence }
 }

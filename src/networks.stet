@@ -1,7 +1,7 @@
 // The messages in flight, and the links that they cross.
 import sorted { SortedMap }
-import ./messages { Message, Outgoing }
-import ./names { Container, NodeName, Number }
+import ./messages { Draft, Message }
+import ./names { NodeName, Number }
 import ./refusals { Refusal }
 
 pub type Network {
@@ -31,22 +31,14 @@ pub fn Network.new() -> Network {
 }
 
 // R13. A message goes into flight whatever the state of its link or its receiver.
-pub fn Network.send(edit self, from: NodeName, container: Container, sent: Outgoing) -> Message {
-  claim (old self).addressed(from, container, sent) == result
+pub fn Network.send(edit self, from: NodeName, draft: Draft) -> Message {
+  claim identical((old self).addressed(from, draft), some(result))
   claim (old self).message(result.id) is none
   claim every id: Number {
-    @message(id) == if id == result.id { some(result) } else { (old self).message(id) }
+    identical(@message(id), if id == result.id { some(result) } else { (old self).message(id) })
   }
 
-  message = Message {
-    id: @next_id,
-    from,
-    to: sent.to,
-    kind: sent.kind,
-    container,
-    sequence: sent.sequence,
-  }
-
+  message = Message { id: @next_id, from, to: draft.to, kind: draft.kind, subject: draft.subject }
   _ = @in_flight.put(message.id, message)
   @next_id += 1
   message
@@ -55,7 +47,7 @@ pub fn Network.send(edit self, from: NodeName, container: Container, sent: Outgo
 // R13. Returns a message that can cross its link now, and leaves it in flight.
 pub fn Network.deliverable(self, id: Number) -> Message {
   claim succeeds == (@message(id) is some(found) and not @is_cut(found.from, found.to))
-  claim if succeeds { @message(id) == result }
+  claim if succeeds { identical(@message(id), some(result)) }
 
   message = @in_flight.get(id) else fail Refusal.no_message
   if @cut_links.has(link_between(message.from, message.to)) { fail Refusal.split }
@@ -66,7 +58,9 @@ pub fn Network.remove(edit self, id: Number) {
   claim succeeds == ((old self).message(id) is not none)
   claim if fails { identical(self, old self) }
   claim @message(id) is none
-  claim every other: Number { other == id or @message(other) == (old self).message(other) }
+  claim every other: Number {
+    other == id or identical(@message(other), (old self).message(other))
+  }
 
   if not @in_flight.has(id) { fail Refusal.no_message }
   _ = @in_flight.remove(id)
@@ -80,7 +74,7 @@ pub fn Network.split(edit self, one: NodeName, other: NodeName) {
   claim succeeds == (one != other)
   claim if succeeds { @is_cut(one, other) }
   claim keeps_other_links(old self, self, one, other)
-  claim every id: Number { @message(id) == (old self).message(id) }
+  claim every id: Number { identical(@message(id), (old self).message(id)) }
 
   if one == other { fail Refusal.same_node }
   _ = @cut_links.add(link_between(one, other))
@@ -91,7 +85,7 @@ pub fn Network.heal(edit self, one: NodeName, other: NodeName) {
   claim succeeds == (one != other)
   claim not @is_cut(one, other)
   claim keeps_other_links(old self, self, one, other)
-  claim every id: Number { @message(id) == (old self).message(id) }
+  claim every id: Number { identical(@message(id), (old self).message(id)) }
 
   if one == other { fail Refusal.same_node }
   _ = @cut_links.swap_remove(link_between(one, other))
@@ -100,15 +94,10 @@ pub fn Network.heal(edit self, one: NodeName, other: NodeName) {
 // The message that's in flight under this ID.
 pub spec fn Network.message(self, id: Number) -> Message? { @in_flight.get(id) }
 
-// The message that would go into flight if a record sent this now.
-pub spec fn Network.addressed(
-  self,
-  from: NodeName,
-  container: Container,
-  sent: Outgoing?,
-) -> Message? {
-  Outgoing { to, kind, sequence } = try sent
-  Message { id: @next_id, from, to, kind, container, sequence }
+// The message that would go into flight if a node sent this now.
+pub spec fn Network.addressed(self, from: NodeName, draft: Draft?) -> Message? {
+  Draft { to, kind, subject } = try draft
+  Message { id: @next_id, from, to, kind, subject }
 }
 
 pub spec fn Network.is_cut(self, one: NodeName, other: NodeName) -> Bool {

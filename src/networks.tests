@@ -1,5 +1,5 @@
 fn Network.send_offer(edit self, from: Str, to: Str) -> Number {
-  @send(from, "C1", Outgoing { to, kind: :offer, sequence: 1 }).id
+  @send(from, Draft { to, kind: :offer, subject: :single("C1", 1) }).id
 }
 
 test "every sending takes a new ID, and messages are listed by it" {

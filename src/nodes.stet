@@ -1,6 +1,6 @@
 // One node: its durable records, and the timers that resend for the waiting ones.
 import sorted { SortedMap }
-import ./messages { Incoming, Outgoing }
+import ./messages { Draft, Incoming, Outgoing }
 import ./names { Container, NodeName, Number }
 import ./records { Outcome, Record, Verdict }
 import ./rules
@@ -31,8 +31,6 @@ pub type Node {
     }
   }
   claim every method except [crash, restart] { @is_up == old @is_up }
-
-pub data Resend { container: Container, message: Outgoing }
 
 pub fn Node.new(take name: NodeName) -> Node {
   claim result.name == name and result.is_up and result.records.is_empty()
@@ -105,15 +103,13 @@ pub fn Node.receive(edit self, container: Container, message: Incoming) -> Outco
 }
 
 // R14.
-pub fn Node.tick(edit self) -> List<Resend> {
+pub fn Node.tick(edit self) -> List<Draft> {
   claim identical(@records, old @records)
-  claim every resent in result { rules.resends(@record(resent.container), resent.message) }
+  claim every draft in result { @resends(draft) }
 
-  var resends = List<Resend>()
+  var resends = List<Draft>()
   @timers.update_all((container, edit ticks) => {
-    invariant every resent in resends {
-      @records.get(resent.container) is some(record) and rules.resends(record, resent.message)
-    }
+    invariant every draft in resends { resends_single(@records, draft) }
 
     ticks = (ticks + 1) % ticks_before_resend
     if ticks == 0 { resends.push(resend(@records, container)) }
@@ -134,15 +130,15 @@ pub fn Node.crash(edit self) {
 }
 
 // R15.
-pub fn Node.restart(edit self) -> List<Resend> {
+pub fn Node.restart(edit self) -> List<Draft> {
   // P6.
   claim identical(@records, old @records)
   claim @is_up
   claim never panics
-  claim every resent in result { rules.resends(@record(resent.container), resent.message) }
+  claim every draft in result { @resends(draft) }
   claim every container, record in @records {
     if rules.is_waiting(record) {
-      any resent in result { resent.container == container }
+      any draft in result { draft.subject.sequence(container) == record.sequence }
     }
   }
 
@@ -151,23 +147,27 @@ pub fn Node.restart(edit self) -> List<Resend> {
   proof same_keys_are_found((old @timers).entries(), @timers.entries())
   resends = @timers.iter().map((container, _) => resend(@records, container))
   prove resends.size == @timers.entries().size
-  prove every i in 0..resends.size { resends[i].container == @timers.entries()[i].key }
+  prove every i in 0..resends.size {
+    resends[i].subject is :single(container, _) and container == @timers.entries()[i].key
+  }
+
   prove every container, record in @records {
     if rules.is_waiting(record) {
       0 <= sorted.index_of(@timers.entries(), container) < resends.size
-        and resends[sorted.index_of(@timers.entries(), container)].container == container
+        and resends[sorted.index_of(@timers.entries(), container)].subject.sequence(container)
+          == record.sequence
     }
   }
 
   resends
 }
 
-fn resend(records: Map<Container, Record>, container: Container) -> Resend {
-  claim result.container == container
-  claim records.get(container) is some(record) and rules.resends(record, result.message)
+fn resend(records: Map<Container, Record>, container: Container) -> Draft {
+  claim result.subject is :single(named, _) and named == container
+  claim resends_single(records, result)
 
   message = records.get(container)?.reminder() else panic("only a waiting record has a timer")
-  Resend { container, message }
+  message.about(container)
 }
 
 // Takes a step on a container's record. If the step is refused, no new record is kept.
@@ -182,6 +182,15 @@ fn edit_record<E>(
   outcome = step(edit first)
   records[container] = first
   outcome
+}
+
+// R14. Whether this is a message that the node sends again.
+pub spec fn Node.resends(self, draft: Draft) -> Bool { resends_single(@records, draft) }
+
+spec fn resends_single(records: Map<Container, Record>, draft: Draft) -> Bool {
+  draft.subject is :single(container, sequence)
+    and records.get(container) is some(record)
+    and rules.resends(record, Outgoing { to: draft.to, kind: draft.kind, sequence })
 }
 
 // Whether the records of all other containers are as they were.

@@ -12,11 +12,11 @@ fn waiting_node(containers: [Str]) -> Node {
   node
 }
 
-fn to_shed(container: Str, kind: Kind) -> Resend {
-  Resend { container, message: Outgoing { to: "shed", kind, sequence: 1 } }
+fn to_shed(container: Str, kind: Kind) -> Draft {
+  Draft { to: "shed", kind, subject: :single(container, 1) }
 }
 
-fn expect_third_tick(edit node: Node, resends: [Resend]) {
+fn expect_third_tick(edit node: Node, resends: [Draft]) {
   expect node.tick() == [] and node.tick() == []
   expect node.tick() == resends
 }
