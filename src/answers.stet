@@ -1,7 +1,7 @@
 // The lines that the driver prints. Each ends in LF.
 import ./messages { Message }
 import ./names { Container }
-import ./nodes { Node }
+import ./nodes { LoadOutcome, Node }
 
 pub fn view_line(word: Str, node: Node, container: Container) -> Text {
   claim result.starts_with(word)
@@ -18,10 +18,22 @@ pub fn view_line(word: Str, node: Node, container: Container) -> Text {
   "{word} {node.name} {container} {state}\n"
 }
 
+pub fn load_lines(node: Node, outcome: LoadOutcome) -> Text {
+  claim result.starts_with("load")
+
+  var lines = "load {outcome.load.sender} {outcome.load.name} {outcome.load.sequences.size}\n"
+  for container, own in outcome.outcomes { lines += view_line(own.word.name, node, container) }
+  lines
+}
+
 pub fn message_line(word: Str, message: Message) -> Text {
   Message { id, from, to, kind, subject } = message
   match subject {
     :single(container, sequence) => "{word} {id} {from} {to} {kind.word} {container} {sequence}\n"
+    :load(load) => {
+      offers = load.sequences.map((container, sequence) => "{container} {sequence}").join(" ")
+      "{word} {id} {from} {to} {kind.word} load {load.name} {offers}\n"
+    }
   }
 }
 

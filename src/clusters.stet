@@ -2,14 +2,15 @@
 part custody, custody_lemmas, event_rules
 
 import sorted
-import ./answers { flight_lines, is_no, message_line, view_line }
+import ./answers { flight_lines, is_no, load_lines, message_line, view_line }
 import ./events { Action, Event }
+import ./load_rules
 import ./messages { Draft, Incoming, Message, Outgoing }
-import ./names { Container, NodeName, Number }
+import ./names { Container, LoadName, NodeName, Number }
 import ./networks { Network }
-import ./nodes { Node }
+import ./nodes { LoadOutcome, Node }
 import ./records { Outcome, Record, Verdict }
-import ./refusals { Refusal }
+import ./refusals { NamedRefusal, Refusal }
 import ./rules
 
 pub type Cluster {
@@ -71,7 +72,12 @@ pub fn Cluster.answer(edit self, event: Event) -> Text {
   // P5.
   claim @keeps_custody() by { sound_keeps_custody(self) }
 
-  @apply(event) catch refusal { "no {refusal.reason}\n" }
+  @apply(event) catch failure {
+    match failure {
+      Refusal(refusal) => "no {refusal.reason}\n"
+      NamedRefusal(refusal) => "no {refusal.reason()}\n"
+    }
+  }
 }
 
 fn Cluster.apply(edit self, event: Event) -> Text {
@@ -144,6 +150,10 @@ fn Cluster.act(edit self, name: NodeName, action: Action) -> Text {
       outcome = node.cancel(container, sequence)
       announce(edit @network, node, container, outcome)
     }
+    :offer_load(load_name, target, containers) => {
+      outcome = node.offer_load(load_name, target, containers)
+      announce_load(edit @network, node, outcome)
+    }
     :show(container) => view_line("state", node, container)
     :tick => "ticked {name}\n" + resend_all(edit @network, name, node.tick())
     :crash => {
@@ -189,6 +199,10 @@ fn Cluster.deliver_copy(edit self, id: Number) -> Text {
     :single(container, sequence) => {
       outcome = node.receive(container, Incoming { from, kind, sequence })
       announce(edit @network, node, container, outcome)
+    }
+    :load(load) => {
+      outcome = node.receive_load(load, from, kind)
+      announce_load(edit @network, node, outcome)
     }
   }
 }
@@ -245,6 +259,24 @@ fn announce(edit network: Network, node: Node, container: Container, outcome: Ou
     lines += message_line("send", network.send(node.name, sent.about(container)))
   }
 
+  lines
+}
+
+// The same, for a step on a load.
+fn announce_load(edit network: Network, node: Node, outcome: LoadOutcome) -> Text {
+  spec message = (old network).addressed(node.name, outcome.sent)
+  claim every id: Number {
+    identical(
+      network.message(id),
+      if message?.id == id { message } else { (old network).message(id) },
+    )
+  }
+
+  claim network.has_links_of(old network)
+  claim not is_no(result)
+
+  var lines = load_lines(node, outcome)
+  if outcome.sent is some(sent) { lines += message_line("send", network.send(node.name, sent)) }
   lines
 }
 

@@ -24,6 +24,7 @@ test "a down node says so before any other check" {
     "accept ramp C1 1",
     "refuse ramp C1 1",
     "cancel ramp C1 1",
+    "offer-load ramp T1 ramp C1",
     "show ramp C1",
     "tick ramp",
     "crash ramp",
@@ -61,6 +62,30 @@ test "responsibility passes when acceptance is stored, even at a node that's the
   expect cluster.play("accept shed C1 1\ncrash shed\naudit C1") == "responsible C1 shed\n"
 }
 
+test "a load is offered and delivered whole, in ASCII order" {
+  var cluster = Cluster(node_names)
+  expect cluster.play("add ramp C2\nadd ramp C10\noffer-load ramp T1 shed C2 C10") == """
+    load ramp T1 2
+    offered ramp C10 frozen 1 shed
+    offered ramp C2 frozen 1 shed
+    send 1 ramp shed OFFER load T1 C10 1 C2 1
+
+    """
+  expect cluster.play("deliver 1")
+    == "load ramp T1 2\nreceived shed C10 pending 1 ramp\nreceived shed C2 pending 1 ramp\n"
+}
+
+test "a refused load freezes nothing, and doesn't use up its name" {
+  var cluster = Cluster(node_names)
+  _ = cluster.play("add ramp C1\nadd ramp C2\noffer ramp C2 shed")
+  (containers_typed, reason) =
+    each(("C1 C9 C2", "absent C9"), ("C1 C2 C1", "frozen C2"), ("C1 C1 C2", "duplicate C1"))
+  expect cluster.play("offer-load ramp T1 shed {containers_typed}") == "no {reason}\n"
+  expect cluster.play("offer-load ramp T1 shed C1").starts_with("load ramp T1 1\n")
+  expect cluster.play("offer-load ramp T1 shed C9") == "no exists\n"
+  expect cluster.play("offer-load ramp T1 ramp C9") == "no self\n"
+}
+
 const containers: List<Text> = ["C2", "C10", "A"]
 const history_size = 1500
 
@@ -70,7 +95,11 @@ fn pick(edit rng: Rng, choices: [Text]) -> Text { choices[rng.below(choices.size
 fn Cluster.random_message_id(self, edit rng: Rng) -> Int {
   wants_news = rng.chance(0.5)
   candidates = @network.messages().filter(message => {
-    :single(container, sequence) = message.subject
+    (container, sequence) = match message.subject {
+      :single(named, number) => (copy named, number)
+      :load(load) => (copy load.sequences.key_at(0), load.sequences.value_at(0))
+    }
+
     record = @nodes[message.to].record(container)
     is_awaited = sequence == record.sequence and record.awaited_peer() == message.from
     not wants_news or is_awaited or sequence > record.sequence

@@ -32,6 +32,8 @@ spec fn Cluster.allows_action(self, name: NodeName, action: Action) -> Bool {
     :decide(container, sequence, verdict) =>
       rules.may_decide(@record(name, container), sequence, verdict)
     :cancel(container, sequence) => rules.may_cancel(@record(name, container), sequence)
+    :offer_load(load_name, target, containers) =>
+      load_rules.may_offer(@nodes[name], load_name, target, containers)
     :show(_) | :tick | :crash => true
   }
 }
@@ -76,6 +78,17 @@ spec fn follows_action(before: Cluster, name: NodeName, action: Action, after: C
       rules.cancels(before.record(name, container), after.record(name, container), outcome)
         and steps(before, after, name, container, outcome, none)
     }
+    :offer_load(load_name, target, containers) => any outcome: LoadOutcome {
+      steps_load(before, after, name, outcome, none)
+        and load_rules.offers(
+          before.nodes[name],
+          load_name,
+          target,
+          containers,
+          after.nodes[name],
+          outcome,
+        )
+    }
     :move(_) | :show(_) => identical(after, before)
     :tick => keeps_records(before, after) and only_resends(before, after, name)
     :crash => keeps_records(before, after) and carries(before, after, none, none)
@@ -92,7 +105,7 @@ spec fn adds(before: Cluster, name: NodeName, container: Container, after: Clust
     }
 }
 
-// R13. The message reaches its receiver's record of its container, and no other.
+// R13. The message reaches its receiver's records of its containers, and no other.
 spec fn delivers(before: Cluster, id: Number, after: Cluster, removed: Number?) -> Bool {
   message = before.network.message(id) else return false
   name = message.to
@@ -104,6 +117,17 @@ spec fn delivers(before: Cluster, id: Number, after: Cluster, removed: Number?) 
         after.record(name, container),
         outcome,
       ) and steps(before, after, name, container, outcome, removed)
+    }
+    :load(load) => any outcome: LoadOutcome {
+      steps_load(before, after, name, outcome, removed)
+        and load_rules.receives(
+          before.nodes[name],
+          load,
+          message.from,
+          message.kind,
+          after.nodes[name],
+          outcome,
+        )
     }
   }
 }
@@ -125,6 +149,23 @@ spec fn steps(
       before.network.addressed(name, outcome.sent?.about(container)),
       removed,
     )
+}
+
+// Only this node may have changed, and the step's message is in flight under the next ID.
+spec fn steps_load(
+  before: Cluster,
+  after: Cluster,
+  name: NodeName,
+  outcome: LoadOutcome,
+  removed: Number?,
+) -> Bool {
+  before.has_node(name)
+    and after.has_node(name)
+    and (every other: NodeName {
+      other == name or identical(after.nodes.get(other), before.nodes.get(other))
+    })
+    and identical(after.register, before.register)
+    and carries(before, after, before.network.addressed(name, outcome.sent), removed)
 }
 
 spec fn keeps_other_records(

@@ -1,5 +1,6 @@
 // The driver's events, and how a line of input is read as one.
-import ./names { Container, NodeName, Number }
+import ./loads { Manifest, max_load_size }
+import ./names { Container, LoadName, NodeName, Number }
 import ./records { Verdict }
 
 pub type Event =
@@ -20,6 +21,7 @@ pub type Action =
   | offer(Container, target: NodeName)
   | decide(Container, Number, Verdict)
   | cancel(Container, Number)
+  | offer_load(LoadName, target: NodeName, Manifest)
   | show(Container)
   | tick
   | crash
@@ -32,6 +34,7 @@ pub table Fault | reason: Str {
 }
 
 const blanks = ascii_set(" \t")
+const max_fields = 4 + max_load_size  // An `offer-load` has the most.
 
 // Reads a line that has no line ending. Returns none if it's blank or a comment.
 pub fn parse_line(line: [u8], known_nodes: Set<NodeName>) -> Event? {
@@ -48,11 +51,11 @@ pub fn parse_line(line: [u8], known_nodes: Set<NodeName>) -> Event? {
   event
 }
 
-// No event has five fields, so the rest of a line can't change how it's read. Leaving them out
+// After one field too many, the rest of a line can't change how it's read. Leaving them out
 // keeps a huge line from taking many times its size in memory.
 fn leading_fields(line: [u8]) -> List<[u8]> {
   var fields = List<[u8]>(), start = line.skip(0, blanks)
-  while start < line.size and fields.size < 5 {
+  while start < line.size and fields.size <= max_fields {
     end = start + (line[start..].find_in(blanks) else line.size - start)
     fields.push(line[start..end])
     start = line.skip(end, blanks)
@@ -69,6 +72,8 @@ fn parse_event(word: Str, fields: [[u8]]) -> Event {
     ("accept", [n, c, seq]) => :at_node(node(n), :decide(container(c), number(seq), :accept))
     ("refuse", [n, c, seq]) => :at_node(node(n), :decide(container(c), number(seq), :refuse))
     ("cancel", [n, c, seq]) => :at_node(node(n), :cancel(container(c), number(seq)))
+    ("offer-load", [n, l, m, _, ..]) =>
+      :at_node(node(n), :offer_load(load_name(l), node(m), manifest(fields[3..])))
     ("show", [n, c]) => :at_node(node(n), :show(container(c)))
     ("tick", [n]) => :at_node(node(n), :tick)
     ("crash", [n]) => :at_node(node(n), :crash)
@@ -87,8 +92,9 @@ fn parse_event(word: Str, fields: [[u8]]) -> Event {
   }
 }
 
-// How many fields follow an event's word.
+// How many fields have to follow an event's word.
 table field_count(word: Str) -> Int? {
+  "offer-load"                                => 4
   "offer" or "accept" or "refuse" or "cancel" => 3
   "add" or "move" or "show" or "split" or "heal" => 2
   "tick" or "crash" or "restart" or "deliver" or "copy" or "drop" or "audit" => 1
@@ -98,12 +104,18 @@ table field_count(word: Str) -> Int? {
 
 fn node(field: [u8]) -> NodeName { names.parse_node(field) else fail Fault.malformed }
 fn container(field: [u8]) -> Container { names.parse_container(field) else fail Fault.malformed }
+fn load_name(field: [u8]) -> LoadName { container(field) }
 fn number(field: [u8]) -> Number { names.parse_number(field) else fail Fault.malformed }
+
+fn manifest(fields: [[u8]]) -> Manifest {
+  Manifest.of(fields.map(field => container(field))) else fail Fault.malformed
+}
 
 fn Event.names_only(self, nodes: Set<NodeName>) -> Bool {
   match self {
-    :at_node(one, :offer(_, other)) | :split(one, other) | :heal(one, other) =>
-      nodes.has(one) and nodes.has(other)
+    :at_node(one, :offer(_, other) | :offer_load(_, other, _))
+      | :split(one, other)
+      | :heal(one, other) => nodes.has(one) and nodes.has(other)
     :at_node(one, _) | :restart(one) => nodes.has(one)
     :deliver(_) | :deliver_copy(_) | :drop(_) | :net | :audit(_) => true
   }
@@ -112,7 +124,9 @@ fn Event.names_only(self, nodes: Set<NodeName>) -> Bool {
 // The nodes that the event names.
 pub spec fn Event.nodes(self) -> [NodeName] {
   match self {
-    :at_node(one, :offer(_, other)) | :split(one, other) | :heal(one, other) => [one, other]
+    :at_node(one, :offer(_, other) | :offer_load(_, other, _))
+      | :split(one, other)
+      | :heal(one, other) => [one, other]
     :at_node(one, _) | :restart(one) => [one]
     :deliver(_) | :deliver_copy(_) | :drop(_) | :net | :audit(_) => []
   }

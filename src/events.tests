@@ -50,6 +50,20 @@ test "each node that an event names has to be known" {
   }
 }
 
+test "a load has 1 to 100 containers, and each field has its form" {
+  expect parse("offer-load ramp T1 shed C2 C1")
+    == :at_node("ramp", :offer_load("T1", "shed", ["C2", "C1"]))
+  expect parse("offer-load ramp T1 shed" + " C".repeat(100))
+      is some(:at_node(_, :offer_load(_, _, containers)))
+    and containers.size == 100
+  expect parse("offer-load dock T1 shed" + " C".repeat(each(101, 102, 500))) fails Fault.malformed
+  expect parse("offer-load" + " ?".repeat(each(0..4))) fails Fault.missing
+  expect parse(
+    "offer-load {each("? T1 dock C", "dock t1 shed C", "dock T1 ? C", "dock T1 shed C ?")}"
+  ) fails Fault.malformed
+  expect parse("offer-load {each("dock T1 shed", "ramp T1 dock")} C") fails Fault.unknown_node
+}
+
 test "faults are found in the spec's order" {
   expect parse("Add") fails Fault.malformed
   expect parse("offer ? ?") fails Fault.missing

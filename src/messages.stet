@@ -1,4 +1,5 @@
 // What nodes say to each other.
+import ./loads { Load }
 import ./names { Container, NodeName, Number }
 
 pub table Kind | word: Str {
@@ -14,7 +15,7 @@ pub data Outgoing { to: NodeName, kind: Kind, sequence: Number }
 pub data Incoming { from: NodeName, kind: Kind, sequence: Number }
 
 // What a message is about.
-pub type Subject = | single(Container, Number)
+pub type Subject = single(Container, Number) | load(Frozen<Load>)
 
 // A message as a node hands it to the network.
 pub data Draft { to: NodeName, kind: Kind, subject: Subject }
@@ -30,6 +31,7 @@ pub fn Outgoing.about(self, container: Container) -> Draft {
 pub spec fn Subject.sequence(self, container: Container) -> Number? {
   match self {
     :single(named, sequence) => if named == container { sequence } else { none }
+    :load(load) => load.sequences.get(container)
   }
 }
 

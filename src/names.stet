@@ -8,6 +8,7 @@ const container_characters = ascii_set_where(c => c is 'A'..='Z' | '0'..='9')
 
 pub type NodeName = Text
 pub type Container = Text
+pub type LoadName = Text  // It has a container's form.
 
 // An offer's sequence number, or a message's ID.
 pub type Number = Int where 1 <= it <= max_number

@@ -1,8 +1,13 @@
 // One node: its durable records, and the timers that resend for the waiting ones.
+part node_loads
+
 import sorted { SortedMap }
-import ./messages { Draft, Incoming, Outgoing }
-import ./names { Container, NodeName, Number }
+import ./load_rules
+import ./loads { Load, Manifest }
+import ./messages { Draft, Incoming, Kind, Outgoing }
+import ./names { Container, LoadName, NodeName, Number }
 import ./records { Outcome, Record, Verdict }
+import ./refusals { NamedRefusal, Refusal }
 import ./rules
 
 const ticks_before_resend = 3
@@ -17,6 +22,7 @@ pub type Node {
   // There's one for each waiting record, in the order of their resends. The keys outlast a crash,
   // as an index of the records, so that a restart needn't read them all.
   timers: SortedMap<Container, Ticks> = SortedMap.new(),
+  pub readonly sent_loads: Map<LoadName, Frozen<Load>> = Map(),  // Every load that it ever offered.
 }
   claim @timers.is_valid()
   // No wait is forgotten, and nothing is resent once its wait is over.
@@ -31,6 +37,7 @@ pub type Node {
     }
   }
   claim every method except [crash, restart] { @is_up == old @is_up }
+  claim every method except [offer_load] { identical(@sent_loads, old @sent_loads) }
 
 pub fn Node.new(take name: NodeName) -> Node {
   claim result.name == name and result.is_up and result.records.is_empty()

@@ -69,6 +69,12 @@ pub fn Record.check_held(self) {
   }
 }
 
+// R5's reasons that are about the record.
+pub fn Record.check_offer(self) {
+  @check_held()
+  if @sequence == max_number { fail Refusal.exhausted }
+}
+
 // R5.
 pub fn Record.offer(edit self, own_name: NodeName, target: NodeName) -> Outcome {
   // P1.
@@ -83,8 +89,7 @@ pub fn Record.offer(edit self, own_name: NodeName, target: NodeName) -> Outcome 
   claim if succeeds { rules.offers(old self, target, self, result) }
 
   if target == own_name { fail Refusal.same_node }
-  @check_held()
-  if @sequence == max_number { fail Refusal.exhausted }
+  @check_offer()
 
   @sequence += 1
   @state = :frozen(target)

@@ -1,4 +1,5 @@
 // Why an event is answered with `no`.
+import ./names { Container }
 
 pub table Refusal | reason: Str {
   absent          | "absent"
@@ -15,4 +16,14 @@ pub table Refusal | reason: Str {
   up              | "up"
   exists          | "exists"
   no_container    | "no-container"
+  duplicate       | "duplicate"
+}
+
+// A refusal that also names what's in the way.
+pub type NamedRefusal = | container(Refusal, Container)
+
+pub fn NamedRefusal.reason(self) -> Text {
+  match self {
+    :container(refusal, container) => "{refusal.reason} {container}"
+  }
 }

@@ -1,0 +1,82 @@
+// R18 to R24 in the spec's words, for claims: when a step on a load is allowed, and how it relates
+// the node before it to the node after it.
+import ./loads { Load }
+import ./messages { Draft, Incoming, Kind }
+import ./names { Container, LoadName, NodeName }
+import ./nodes { LoadOutcome, Node }
+import ./rules
+
+// R19.
+pub spec fn may_offer(
+  node: Node,
+  name: LoadName,
+  target: NodeName,
+  containers: [Container],
+) -> Bool {
+  target != node.name and not node.sent_loads.has(name) and every at, container in containers {
+    not containers[..at].has(container)
+      and rules.may_offer(node.record(container), node.name, target)
+  }
+}
+
+// R19.
+pub spec fn offers(
+  before: Node,
+  name: LoadName,
+  target: NodeName,
+  containers: [Container],
+  after: Node,
+  outcome: LoadOutcome,
+) -> Bool {
+  load = outcome.load
+  (load.sender, load.name, load.receiver) == (before.name, name, target)
+    and (every container: Container { load.sequences.has(container) == containers.has(container) })
+    and (every container, sequence in load.sequences {
+      outcome.outcomes.get(container) is some(own)
+        and rules.offers(before.record(container), target, after.record(container), own)
+        and after.record(container).sequence == sequence
+    })
+    and changes_only(before, after, load)
+    and sends(outcome.sent, target, :offer, load)
+    and every other: LoadName {
+      identical(
+        after.sent_loads.get(other),
+        if other == name { some(load) } else { before.sent_loads.get(other) },
+      )
+    }
+}
+
+// R22.
+pub spec fn receives(
+  before: Node,
+  load: Frozen<Load>,
+  from: NodeName,
+  kind: Kind,
+  after: Node,
+  outcome: LoadOutcome,
+) -> Bool {
+  (every container, sequence in load.sequences {
+    message = Incoming { from, kind, sequence }
+    outcome.outcomes.get(container) is some(own)
+      and rules.receives(before.record(container), message, after.record(container), own)
+      and (own.sent is none or outcome.sent is not none)
+  })
+    and changes_only(before, after, load)
+    and identical(after.sent_loads, before.sent_loads)
+    and if outcome.sent is some(reply) {
+      sends(reply, from, reply.kind, load) and any container, _ in load.sequences {
+        outcome.outcomes.get(container)?.sent?.kind == reply.kind
+      }
+    }
+}
+
+spec fn sends(sent: Draft?, to: NodeName, kind: Kind, load: Frozen<Load>) -> Bool {
+  identical(sent, some(Draft { to, kind, subject: :load(load) }))
+}
+
+// The records of the containers that aren't in the load are as they were.
+spec fn changes_only(before: Node, after: Node, load: Frozen<Load>) -> Bool {
+  every other: Container {
+    load.sequences.has(other) or identical(after.records.get(other), before.records.get(other))
+  }
+}

@@ -1,0 +1,64 @@
+// What a node does with a whole load. Each step is a record's step, taken for each container.
+part of nodes
+
+pub data LoadOutcome {
+  load: Frozen<Load>,
+  outcomes: Map<Container, Outcome>,  // In the load's order.
+  sent: Draft?,                       // This one message goes in place of the outcomes' own.
+}
+
+// R19.
+pub fn Node.offer_load(
+  edit self,
+  name: LoadName,
+  target: NodeName,
+  containers: Manifest,
+) -> LoadOutcome {
+  claim succeeds == load_rules.may_offer(old self, name, target, containers)
+  claim if succeeds {
+    load_rules.offers(old self, name, target, containers, self, result)
+  } else {
+    identical(self, old self)
+  }
+
+  if target == @name { fail Refusal.same_node }
+  if @sent_loads.has(name) { fail Refusal.exists }
+  @check_offers(containers)
+
+  var sequences = Map<Container, Number>(), outcomes = Map<Container, Outcome>()
+  for container in containers.sorted() {
+    edit record = @records[container]
+    outcomes[container] = record.offer(@name, target)
+    sequences[container] = record.sequence
+  }
+
+  load = Frozen.of(Load { sender: @name, name, receiver: target, sequences })
+  @sent_loads[name] = load
+  LoadOutcome { load, outcomes, sent: Draft { to: target, kind: :offer, subject: :load(load) } }
+}
+
+// R19. Every container is checked before any is frozen.
+fn Node.check_offers(self, containers: [Container]) {
+  var typed = Set<Container>()
+  for container in containers {
+    if not typed.add(container) { fail NamedRefusal.container(:duplicate, container) }
+    @record(container).check_offer() catch refusal {
+      fail NamedRefusal.container(refusal, container)
+    }
+  }
+}
+
+// R22. A load's containers are all decided alike, so any one's reply stands for them all.
+pub fn Node.receive_load(edit self, load: Frozen<Load>, from: NodeName, kind: Kind) -> LoadOutcome {
+  claim load_rules.receives(old self, load, from, kind, self, result)
+
+  var outcomes = Map<Container, Outcome>(), reply: Kind? = none
+  for container, sequence in load.sequences {
+    outcome = @receive(container, Incoming { from, kind, sequence })
+    if outcome.sent is some(sent) { reply = sent.kind }
+    outcomes[container] = outcome
+  }
+
+  sent = reply.map(reply_kind => Draft { to: from, kind: reply_kind, subject: :load(load) })
+  LoadOutcome { load, outcomes, sent }
+}
