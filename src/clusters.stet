@@ -154,6 +154,10 @@ fn Cluster.act(edit self, name: NodeName, action: Action) -> Text {
       outcome = node.offer_load(load_name, target, containers)
       announce_load(edit @network, node, outcome)
     }
+    :decide_load(id, verdict) => {
+      outcome = node.decide_load(id, verdict)
+      announce_load(edit @network, node, outcome)
+    }
     :show(container) => view_line("state", node, container)
     :tick => "ticked {name}\n" + resend_all(edit @network, name, node.tick())
     :crash => {

@@ -25,6 +25,8 @@ test "a down node says so before any other check" {
     "refuse ramp C1 1",
     "cancel ramp C1 1",
     "offer-load ramp T1 ramp C1",
+    "accept-load ramp shed T1",
+    "refuse-load ramp shed T1",
     "show ramp C1",
     "tick ramp",
     "crash ramp",
@@ -84,6 +86,29 @@ test "a refused load freezes nothing, and doesn't use up its name" {
   expect cluster.play("offer-load ramp T1 shed C1").starts_with("load ramp T1 1\n")
   expect cluster.play("offer-load ramp T1 shed C9") == "no exists\n"
   expect cluster.play("offer-load ramp T1 ramp C9") == "no self\n"
+}
+
+// Ramp has offered C1 and C2 to shed as its load T1, in message 1.
+fn cluster_with_load() -> Cluster {
+  var cluster = Cluster(node_names)
+  _ = cluster.play("add ramp C1\nadd ramp C2\noffer-load ramp T1 shed C1 C2")
+  cluster
+}
+
+test "a load is decided in one message, which can be repeated but not reversed" {
+  var cluster = cluster_with_load()
+  (event, opposite, kind, ending) = each(
+    ("accept-load", "refuse-load", "ACCEPTED", "released ramp C2 absent 1\n"),
+    ("refuse-load", "accept-load", "REFUSED", "returned ramp C2 held 1\n"),
+  )
+  message = "shed ramp {kind} load T1 C1 1 C2 1\n"
+  expect cluster.play("{event} shed ramp T1") == "no no-offer\n"
+  expect cluster.play("copy 1\n{event} shed ramp T1").ends_with("send 2 {message}")
+  expect cluster.play("{event} shed ramp T1").ends_with("send 3 {message}")
+  expect cluster.play("deliver 1").ends_with("send 4 {message}")
+  expect cluster.play("{opposite} shed ramp T1") == "no decided\n"
+  expect cluster.play("deliver 2").ends_with(ending)
+  expect cluster.play("{event} {each("ramp ramp", "ramp shed", "cold ramp")} T1") == "no no-offer\n"
 }
 
 const containers: List<Text> = ["C2", "C10", "A"]

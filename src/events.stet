@@ -1,5 +1,5 @@
 // The driver's events, and how a line of input is read as one.
-import ./loads { Manifest, max_load_size }
+import ./loads { LoadId, Manifest, max_load_size }
 import ./names { Container, LoadName, NodeName, Number }
 import ./records { Verdict }
 
@@ -22,6 +22,7 @@ pub type Action =
   | decide(Container, Number, Verdict)
   | cancel(Container, Number)
   | offer_load(LoadName, target: NodeName, Manifest)
+  | decide_load(LoadId, Verdict)
   | show(Container)
   | tick
   | crash
@@ -74,6 +75,8 @@ fn parse_event(word: Str, fields: [[u8]]) -> Event {
     ("cancel", [n, c, seq]) => :at_node(node(n), :cancel(container(c), number(seq)))
     ("offer-load", [n, l, m, _, ..]) =>
       :at_node(node(n), :offer_load(load_name(l), node(m), manifest(fields[3..])))
+    ("accept-load", [n, s, l]) => :at_node(node(n), :decide_load((node(s), load_name(l)), :accept))
+    ("refuse-load", [n, s, l]) => :at_node(node(n), :decide_load((node(s), load_name(l)), :refuse))
     ("show", [n, c]) => :at_node(node(n), :show(container(c)))
     ("tick", [n]) => :at_node(node(n), :tick)
     ("crash", [n]) => :at_node(node(n), :crash)
@@ -94,12 +97,12 @@ fn parse_event(word: Str, fields: [[u8]]) -> Event {
 
 // How many fields have to follow an event's word.
 table field_count(word: Str) -> Int? {
-  "offer-load"                                => 4
-  "offer" or "accept" or "refuse" or "cancel" => 3
+  "offer-load" => 4
+  "offer" or "accept" or "refuse" or "cancel" or "accept-load" or "refuse-load" => 3
   "add" or "move" or "show" or "split" or "heal" => 2
   "tick" or "crash" or "restart" or "deliver" or "copy" or "drop" or "audit" => 1
-  "net"                                       => 0
-  else                                        => none
+  "net"        => 0
+  else         => none
 }
 
 fn node(field: [u8]) -> NodeName { names.parse_node(field) else fail Fault.malformed }
@@ -113,7 +116,7 @@ fn manifest(fields: [[u8]]) -> Manifest {
 
 fn Event.names_only(self, nodes: Set<NodeName>) -> Bool {
   match self {
-    :at_node(one, :offer(_, other) | :offer_load(_, other, _))
+    :at_node(one, :offer(_, other) | :offer_load(_, other, _) | :decide_load((other, _), _))
       | :split(one, other)
       | :heal(one, other) => nodes.has(one) and nodes.has(other)
     :at_node(one, _) | :restart(one) => nodes.has(one)
@@ -124,7 +127,7 @@ fn Event.names_only(self, nodes: Set<NodeName>) -> Bool {
 // The nodes that the event names.
 pub spec fn Event.nodes(self) -> [NodeName] {
   match self {
-    :at_node(one, :offer(_, other) | :offer_load(_, other, _))
+    :at_node(one, :offer(_, other) | :offer_load(_, other, _) | :decide_load((other, _), _))
       | :split(one, other)
       | :heal(one, other) => [one, other]
     :at_node(one, _) | :restart(one) => [one]

@@ -1,9 +1,11 @@
 // R18 to R24 in the spec's words, for claims: when a step on a load is allowed, and how it relates
 // the node before it to the node after it.
-import ./loads { Load }
+import ./arrivals
+import ./loads { Load, LoadId }
 import ./messages { Draft, Incoming, Kind }
 import ./names { Container, LoadName, NodeName }
 import ./nodes { LoadOutcome, Node }
+import ./records { Verdict }
 import ./rules
 
 // R19.
@@ -38,12 +40,38 @@ pub spec fn offers(
     })
     and changes_only(before, after, load)
     and sends(outcome.sent, target, :offer, load)
+    and identical(after.arrivals.loads, before.arrivals.loads)
     and every other: LoadName {
       identical(
         after.sent_loads.get(other),
         if other == name { some(load) } else { before.sent_loads.get(other) },
       )
     }
+}
+
+// R20.
+pub spec fn may_decide(node: Node, id: LoadId, verdict: Verdict) -> Bool {
+  node.arrivals.loads.get(id) is some(load) and every container, sequence in load.sequences {
+    rules.may_decide(node.record(container), sequence, verdict)
+  }
+}
+
+// R20.
+pub spec fn decides(
+  before: Node,
+  id: LoadId,
+  verdict: Verdict,
+  after: Node,
+  outcome: LoadOutcome,
+) -> Bool {
+  before.arrivals.loads.get(id) is some(load)
+    and (every container, sequence in load.sequences {
+      outcome.outcomes.get(container) is some(own)
+        and rules.decides(before.record(container), sequence, verdict, after.record(container), own)
+    })
+    and changes_only(before, after, load)
+    and sends(outcome.sent, load.sender, rules.announcing(verdict), load)
+    and keeps_loads(before, after)
 }
 
 // R22.
@@ -63,11 +91,22 @@ pub spec fn receives(
   })
     and changes_only(before, after, load)
     and identical(after.sent_loads, before.sent_loads)
+    and (if kind is :offer | :cancel {
+      arrivals.adds(before.arrivals, load, after.arrivals)
+    } else {
+      identical(after.arrivals.loads, before.arrivals.loads)
+    })
     and if outcome.sent is some(reply) {
       sends(reply, from, reply.kind, load) and any container, _ in load.sequences {
         outcome.outcomes.get(container)?.sent?.kind == reply.kind
       }
     }
+}
+
+// R18. The node knows just the loads that it did.
+pub spec fn keeps_loads(before: Node, after: Node) -> Bool {
+  identical(after.sent_loads, before.sent_loads)
+    and identical(after.arrivals.loads, before.arrivals.loads)
 }
 
 spec fn sends(sent: Draft?, to: NodeName, kind: Kind, load: Frozen<Load>) -> Bool {

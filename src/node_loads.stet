@@ -48,6 +48,27 @@ fn Node.check_offers(self, containers: [Container]) {
   }
 }
 
+// R20.
+pub fn Node.decide_load(edit self, id: LoadId, verdict: Verdict) -> LoadOutcome {
+  claim succeeds == load_rules.may_decide(old self, id, verdict)
+  claim if succeeds {
+    load_rules.decides(old self, id, verdict, self, result)
+  } else {
+    identical(self, old self)
+  }
+
+  load = copy @arrivals.loads.get(id) else fail Refusal.no_offer
+  for container, sequence in load.sequences { @record(container).check_decide(sequence, verdict) }
+
+  var outcomes = Map<Container, Outcome>()
+  for container, sequence in load.sequences {
+    outcomes[container] = @records[container].decide(sequence, verdict)
+  }
+
+  sent = Draft { to: load.sender, kind: verdict.kind, subject: :load(load) }
+  LoadOutcome { load, outcomes, sent }
+}
+
 // R22. A load's containers are all decided alike, so any one's reply stands for them all.
 pub fn Node.receive_load(edit self, load: Frozen<Load>, from: NodeName, kind: Kind) -> LoadOutcome {
   claim load_rules.receives(old self, load, from, kind, self, result)
@@ -58,6 +79,8 @@ pub fn Node.receive_load(edit self, load: Frozen<Load>, from: NodeName, kind: Ki
     if outcome.sent is some(sent) { reply = sent.kind }
     outcomes[container] = outcome
   }
+
+  if kind is :offer | :cancel { @arrivals.add(load) }
 
   sent = reply.map(reply_kind => Draft { to: from, kind: reply_kind, subject: :load(load) })
   LoadOutcome { load, outcomes, sent }

@@ -2,8 +2,9 @@
 part node_loads
 
 import sorted { SortedMap }
+import ./arrivals { Arrivals }
 import ./load_rules
-import ./loads { Load, Manifest }
+import ./loads { Load, LoadId, Manifest }
 import ./messages { Draft, Incoming, Kind, Outgoing }
 import ./names { Container, LoadName, NodeName, Number }
 import ./records { Outcome, Record, Verdict }
@@ -23,6 +24,7 @@ pub type Node {
   // as an index of the records, so that a restart needn't read them all.
   timers: SortedMap<Container, Ticks> = SortedMap.new(),
   pub readonly sent_loads: Map<LoadName, Frozen<Load>> = Map(),  // Every load that it ever offered.
+  pub readonly arrivals: Arrivals = Arrivals(),
 }
   claim @timers.is_valid()
   // No wait is forgotten, and nothing is resent once its wait is over.
@@ -38,6 +40,7 @@ pub type Node {
   }
   claim every method except [crash, restart] { @is_up == old @is_up }
   claim every method except [offer_load] { identical(@sent_loads, old @sent_loads) }
+  claim every method except [receive_load] { identical(@arrivals.loads, old @arrivals.loads) }
 
 pub fn Node.new(take name: NodeName) -> Node {
   claim result.name == name and result.is_up and result.records.is_empty()

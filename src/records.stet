@@ -96,6 +96,17 @@ pub fn Record.offer(edit self, own_name: NodeName, target: NodeName) -> Outcome 
   Outcome { word: :offered, sent: Outgoing { to: target, kind: :offer, sequence: @sequence } }
 }
 
+// R6's reasons.
+pub fn Record.check_decide(self, sequence: Number, verdict: Verdict) {
+  claim succeeds == rules.may_decide(self, sequence, verdict)
+
+  if @decisions.get(sequence) is some(decision) {
+    if decision.verdict != verdict { fail Refusal.decided }
+  } else if @state is not :pending(_) or @sequence != sequence {
+    fail Refusal.no_offer
+  }
+}
+
 // R6.
 pub fn Record.decide(edit self, sequence: Number, verdict: Verdict) -> Outcome {
   // P2.
@@ -115,15 +126,13 @@ pub fn Record.decide(edit self, sequence: Number, verdict: Verdict) -> Outcome {
   claim if succeeds { result.sent is some(sent) and is_stored(sent, self) }
   claim if succeeds { rules.decides(old self, sequence, verdict, self, result) }
 
+  @check_decide(sequence, verdict)
   if @decisions.get(sequence) is some(decision) {
-    if decision.verdict != verdict { fail Refusal.decided }
     sent = Outgoing { to: decision.offered_by, kind: verdict.kind, sequence }
     return Outcome { word: :repeated, sent }
   }
 
-  :pending(peer) = @state else fail Refusal.no_offer
-  if @sequence != sequence { fail Refusal.no_offer }
-
+  :pending(peer) = @state else never
   Outcome { word: verdict.word, sent: @settle(sequence, verdict, peer) }
 }
 
