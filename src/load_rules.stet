@@ -3,7 +3,7 @@
 import ./arrivals
 import ./loads { Load, LoadId }
 import ./messages { Draft, Incoming, Kind }
-import ./names { Container, LoadName, NodeName }
+import ./names { Container, LoadName, NodeName, Number }
 import ./nodes { LoadOutcome, Node }
 import ./records { Verdict }
 import ./rules
@@ -101,6 +101,11 @@ pub spec fn receives(
         outcome.outcomes.get(container)?.sent?.kind == reply.kind
       }
     }
+}
+
+// Whether the node made this offer as part of a load.
+pub spec fn has_sent(node: Node, container: Container, sequence: Number) -> Bool {
+  any _, load in node.sent_loads { load.sequences.get(container) == sequence }
 }
 
 // R18. The node knows just the loads that it did.

@@ -30,10 +30,12 @@ pub fn Node.offer_load(
     edit record = @records[container]
     outcomes[container] = record.offer(@name, target)
     sequences[container] = record.sequence
+    @load_waits[container] = name
   }
 
   load = Frozen.of(Load { sender: @name, name, receiver: target, sequences })
   @sent_loads[name] = load
+  _ = @load_timers.put(name, 0)
   LoadOutcome { load, outcomes, sent: Draft { to: target, kind: :offer, subject: :load(load) } }
 }
 
@@ -84,4 +86,48 @@ pub fn Node.receive_load(edit self, load: Frozen<Load>, from: NodeName, kind: Ki
 
   sent = reply.map(reply_kind => Draft { to: from, kind: reply_kind, subject: :load(load) })
   LoadOutcome { load, outcomes, sent }
+}
+
+// R23. The records that wait on a load are all frozen or all recalling, so any one of them says
+// what to send.
+fn resend_load(records: Map<Container, Record>, load: Frozen<Load>) -> Draft {
+  proved require is_awaited(records, load)
+  claim identical(result.subject, :load(load))
+  claim resends_load(records, result)
+
+  reminder = first_wait(records, load) else never
+  Draft { to: reminder.to, kind: reminder.kind, subject: :load(load) }
+}
+
+// What the first record that still waits on the load would send again.
+fn first_wait(records: Map<Container, Record>, load: Frozen<Load>) -> Outgoing? {
+  for container, sequence in load.sequences {
+    if records.get(container) is some(record) and record.is_waiting_at(sequence) {
+      return record.reminder()
+    }
+  }
+
+  none
+}
+
+spec fn waits_on(
+  records: Map<Container, Record>,
+  load: Frozen<Load>,
+  container: Container,
+) -> Bool {
+  records.get(container) is some(record)
+    and rules.is_waiting(record)
+    and load.sequences.get(container) == record.sequence
+}
+
+spec fn is_awaited(records: Map<Container, Record>, load: Frozen<Load>) -> Bool {
+  any container: Container { waits_on(records, load, container) }
+}
+
+// Whether this is what one of the records that wait on its load would send again.
+spec fn resends_load(records: Map<Container, Record>, draft: Draft) -> Bool {
+  draft.subject is :load(load) and any container, sequence in load.sequences {
+    records.get(container) is some(record)
+      and rules.resends(record, Outgoing { to: draft.to, kind: draft.kind, sequence })
+  }
 }

@@ -20,17 +20,37 @@ pub type Node {
   pub readonly name: NodeName,
   pub readonly is_up: Bool = true,
   pub readonly records: Map<Container, Record> = Map(),
-  // There's one for each waiting record, in the order of their resends. The keys outlast a crash,
-  // as an index of the records, so that a restart needn't read them all.
+  // There's one for each record that waits on a single offer, in the order of their resends. The
+  // keys outlast a crash, as an index of the records, so that a restart needn't read them all.
   timers: SortedMap<Container, Ticks> = SortedMap.new(),
   pub readonly sent_loads: Map<LoadName, Frozen<Load>> = Map(),  // Every load that it ever offered.
+  load_waits: Map<Container, LoadName> = Map(),  // The other waiting records, and their loads.
+  load_timers: SortedMap<LoadName, Ticks> = SortedMap.new(),  // One for each of those loads.
   pub readonly arrivals: Arrivals = Arrivals(),
 }
-  claim @timers.is_valid()
+  claim @timers.is_valid() and @load_timers.is_valid()
   // No wait is forgotten, and nothing is resent once its wait is over.
   claim every container: Container {
     @timers.has(container)
-      == (@records.get(container) is some(record) and record.state is :frozen(_) | :recalling(_))
+      == (@records.get(container) is some(record)
+        and record.state is :frozen(_) | :recalling(_)
+        and not @load_waits.has(container))
+  }
+  claim every name: LoadName {
+    @load_timers.has(name) == (@sent_loads.get(name) is some(load) and is_awaited(@records, load))
+  }
+  // `load_waits` has just the records that are still waiting on their offer in a load.
+  claim every container, name in @load_waits {
+    @sent_loads.get(name) is some(load) and waits_on(@records, load, container)
+  }
+  claim every name, load in @sent_loads {
+    load.sender == @name and load.name == name and every container, sequence in load.sequences {
+      @records.get(container) is some(record)
+        and sequence <= record.sequence
+        and if rules.may_cancel(record, sequence) {
+          @load_waits.get(container) == name and record.awaited_peer() == load.receiver
+        }
+    }
   }
   // P4, for all that a node does: it forgets no sequence and no decision, even once it's released.
   claim every method {
@@ -108,11 +128,18 @@ pub fn Node.receive(edit self, container: Container, message: Incoming) -> Outco
 
   edit record = @records.get_or_insert(container, Record.unmet())
   outcome = record.receive(message)
-  if record.awaited_peer() is none { _ = @timers.remove(container) }
+  if record.awaited_peer() is none {
+    _ = @timers.remove(container)
+    if @load_waits.swap_remove(container) is some(name)
+        and first_wait(@records, @sent_loads[name]) is none {
+      _ = @load_timers.remove(name)
+    }
+  }
+
   outcome
 }
 
-// R14.
+// R14 and R23.
 pub fn Node.tick(edit self) -> List<Draft> {
   claim identical(@records, old @records)
   claim every draft in result { @resends(draft) }
@@ -127,6 +154,12 @@ pub fn Node.tick(edit self) -> List<Draft> {
 
   proof same_keys_are_found((old @timers).entries(), @timers.entries())
 
+  @load_timers.update_all((_, edit ticks) => { ticks = (ticks + 1) % ticks_before_resend })
+  proof same_keys_are_found((old @load_timers).entries(), @load_timers.entries())
+  for (name, ticks) in @load_timers.pairs() {
+    if ticks == 0 { resends.push(resend_load(@records, @sent_loads[name])) }
+  }
+
   resends
 }
 
@@ -139,7 +172,7 @@ pub fn Node.crash(edit self) {
   @is_up = false
 }
 
-// R15.
+// R15 and R23.
 pub fn Node.restart(edit self) -> List<Draft> {
   // P6.
   claim identical(@records, old @records)
@@ -169,7 +202,9 @@ pub fn Node.restart(edit self) -> List<Draft> {
     }
   }
 
-  resends
+  @load_timers.update_all((_, edit ticks) => { ticks = 0 })
+  proof same_keys_are_found((old @load_timers).entries(), @load_timers.entries())
+  resends + @load_timers.iter().map((name, _) => resend_load(@records, @sent_loads[name]))
 }
 
 fn resend(records: Map<Container, Record>, container: Container) -> Draft {
@@ -195,7 +230,14 @@ fn edit_record<E>(
 }
 
 // R14. Whether this is a message that the node sends again.
-pub spec fn Node.resends(self, draft: Draft) -> Bool { resends_single(@records, draft) }
+pub spec fn Node.resends(self, draft: Draft) -> Bool {
+  match draft.subject {
+    :single(container, sequence) =>
+      resends_single(@records, draft) and not load_rules.has_sent(self, container, sequence)
+    :load(load) =>
+      identical(@sent_loads.get(load.name), some(load)) and resends_load(@records, draft)
+  }
+}
 
 spec fn resends_single(records: Map<Container, Record>, draft: Draft) -> Bool {
   draft.subject is :single(container, sequence)

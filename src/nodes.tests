@@ -67,3 +67,33 @@ test "a refused step on an unmet container leaves no record" {
   expect node.cancel("C1", 1) fails Refusal.no_offer
   expect node.records.is_empty() and node.record("C1") == Record.unmet()
 }
+
+// Adds the containers, and offers them to shed as a load. Returns its OFFER.
+fn Node.offer_new_load(edit self, name: Str, containers: Manifest) -> Draft {
+  for container in containers { @add(container) }
+  @offer_load(name, "shed", containers).sent else panic("an offer is sent")
+}
+
+test "a load is resent as one message, after the single containers, in ASCII order of name" {
+  var node = waiting_node(["Z"])
+  t2 = node.offer_new_load("T2", ["A", "B"])
+  t10 = node.offer_new_load("T10", ["C"])
+  resends: List<Draft> = [to_shed("Z", :offer), t10, t2]
+  expect_third_tick(edit node, resends)
+  _ = node.tick()
+  node.crash()
+  expect node.restart() == resends
+  expect_third_tick(edit node, resends)
+}
+
+test "a load is resent whole until its last container stops waiting on it" {
+  var node = Node("ramp")
+  offer = node.offer_new_load("T1", ["A", "B"])
+  (first, last) = each(("A", "B"), ("B", "A"))
+  _ = node.receive(first, Incoming { from: "cold", kind: :offer, sequence: 2 })
+  _ = node.decide(first, 2, :accept)
+  onward = node.offer(first, "cold").sent else panic("an offer is sent")
+  expect_third_tick(edit node, [onward.about(first), offer])
+  _ = node.receive(last, Incoming { from: "shed", kind: :cancel, sequence: 2 })
+  expect_third_tick(edit node, [onward.about(first)])
+}

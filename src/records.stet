@@ -56,6 +56,10 @@ pub fn Record.awaited_peer(self) -> read NodeName? {
   }
 }
 
+pub fn Record.is_waiting_at(self, sequence: Number) -> Bool {
+  @state is :frozen(_) | :recalling(_) and @sequence == sequence
+}
+
 // R4. Only a held container may be moved or offered.
 pub fn Record.check_held(self) {
   claim succeeds == (@state is :held)
