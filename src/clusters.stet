@@ -158,6 +158,10 @@ fn Cluster.act(edit self, name: NodeName, action: Action) -> Text {
       outcome = node.decide_load(id, verdict)
       announce_load(edit @network, node, outcome)
     }
+    :cancel_load(load_name) => {
+      outcome = node.cancel_load(load_name)
+      announce_load(edit @network, node, outcome)
+    }
     :show(container) => view_line("state", node, container)
     :tick => "ticked {name}\n" + resend_all(edit @network, name, node.tick())
     :crash => {

@@ -27,6 +27,7 @@ test "a down node says so before any other check" {
     "offer-load ramp T1 ramp C1",
     "accept-load ramp shed T1",
     "refuse-load ramp shed T1",
+    "cancel-load ramp T1",
     "show ramp C1",
     "tick ramp",
     "crash ramp",
@@ -109,6 +110,21 @@ test "a load is decided in one message, which can be repeated but not reversed" 
   expect cluster.play("{opposite} shed ramp T1") == "no decided\n"
   expect cluster.play("deliver 2").ends_with(ending)
   expect cluster.play("{event} {each("ramp ramp", "ramp shed", "cold ramp")} T1") == "no no-offer\n"
+}
+
+test "a withdrawn load counts as refused, whether or not its OFFER had arrived" {
+  var cluster = cluster_with_load()
+  _ = cluster.play(each("copy 1", "net"))
+  expect cluster.play("cancel-load ramp T1\ndeliver 2") == """
+    load ramp T1 2
+    withdrawn shed C1 absent 1
+    withdrawn shed C2 absent 1
+    send 3 shed ramp REFUSED load T1 C1 1 C2 1
+
+    """
+  expect cluster.play("deliver 1\naccept-load shed ramp T1") == "no decided\n"
+  expect cluster.play("refuse-load shed ramp T1").contains("repeated shed C1 absent 1\n")
+  expect cluster.play("deliver 3\ncancel-load ramp T1") == "no no-offer\n"
 }
 
 const containers: List<Text> = ["C2", "C10", "A"]

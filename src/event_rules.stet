@@ -35,6 +35,7 @@ spec fn Cluster.allows_action(self, name: NodeName, action: Action) -> Bool {
     :offer_load(load_name, target, containers) =>
       load_rules.may_offer(@nodes[name], load_name, target, containers)
     :decide_load(id, verdict) => load_rules.may_decide(@nodes[name], id, verdict)
+    :cancel_load(load_name) => load_rules.may_cancel(@nodes[name], load_name)
     :show(_) | :tick | :crash => true
   }
 }
@@ -93,6 +94,10 @@ spec fn follows_action(before: Cluster, name: NodeName, action: Action, after: C
     :decide_load(id, verdict) => any outcome: LoadOutcome {
       steps_load(before, after, name, outcome, none)
         and load_rules.decides(before.nodes[name], id, verdict, after.nodes[name], outcome)
+    }
+    :cancel_load(load_name) => any outcome: LoadOutcome {
+      steps_load(before, after, name, outcome, none)
+        and load_rules.cancels(before.nodes[name], load_name, after.nodes[name], outcome)
     }
     :move(_) | :show(_) => identical(after, before)
     :tick => keeps_records(before, after) and only_resends(before, after, name)

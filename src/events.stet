@@ -23,6 +23,7 @@ pub type Action =
   | cancel(Container, Number)
   | offer_load(LoadName, target: NodeName, Manifest)
   | decide_load(LoadId, Verdict)
+  | cancel_load(LoadName)
   | show(Container)
   | tick
   | crash
@@ -77,6 +78,7 @@ fn parse_event(word: Str, fields: [[u8]]) -> Event {
       :at_node(node(n), :offer_load(load_name(l), node(m), manifest(fields[3..])))
     ("accept-load", [n, s, l]) => :at_node(node(n), :decide_load((node(s), load_name(l)), :accept))
     ("refuse-load", [n, s, l]) => :at_node(node(n), :decide_load((node(s), load_name(l)), :refuse))
+    ("cancel-load", [n, l]) => :at_node(node(n), :cancel_load(load_name(l)))
     ("show", [n, c]) => :at_node(node(n), :show(container(c)))
     ("tick", [n]) => :at_node(node(n), :tick)
     ("crash", [n]) => :at_node(node(n), :crash)
@@ -99,7 +101,7 @@ fn parse_event(word: Str, fields: [[u8]]) -> Event {
 table field_count(word: Str) -> Int? {
   "offer-load" => 4
   "offer" or "accept" or "refuse" or "cancel" or "accept-load" or "refuse-load" => 3
-  "add" or "move" or "show" or "split" or "heal" => 2
+  "add" or "move" or "show" or "split" or "heal" or "cancel-load" => 2
   "tick" or "crash" or "restart" or "deliver" or "copy" or "drop" or "audit" => 1
   "net"        => 0
   else         => none

@@ -9,6 +9,7 @@ const samples: List<(Text, Event)> = [
   ("cancel ramp C1 7", :at_node("ramp", :cancel("C1", 7))),
   ("accept-load ramp shed T1", :at_node("ramp", :decide_load(("shed", "T1"), :accept))),
   ("refuse-load ramp shed T1", :at_node("ramp", :decide_load(("shed", "T1"), :refuse))),
+  ("cancel-load ramp T1", :at_node("ramp", :cancel_load("T1"))),
   ("show ramp C1", :at_node("ramp", :show("C1"))),
   ("tick ramp", :at_node("ramp", :tick)),
   ("crash ramp", :at_node("ramp", :crash)),

@@ -74,6 +74,29 @@ pub spec fn decides(
     and keeps_loads(before, after)
 }
 
+// R21.
+pub spec fn may_cancel(node: Node, name: LoadName) -> Bool {
+  node.sent_loads.get(name) is some(load) and any container, sequence in load.sequences {
+    rules.may_cancel(node.record(container), sequence)
+  }
+}
+
+// R21.
+pub spec fn cancels(before: Node, name: LoadName, after: Node, outcome: LoadOutcome) -> Bool {
+  before.sent_loads.get(name) is some(load)
+    and (every container, sequence in load.sequences {
+      outcome.outcomes.get(container) is some(own)
+        and if rules.may_cancel(before.record(container), sequence) {
+          rules.cancels(before.record(container), after.record(container), own)
+        } else {
+          identical(after.record(container), before.record(container)) and own.word is :ignored
+        }
+    })
+    and changes_only(before, after, load)
+    and sends(outcome.sent, load.receiver, :cancel, load)
+    and keeps_loads(before, after)
+}
+
 // R22.
 pub spec fn receives(
   before: Node,

@@ -71,6 +71,33 @@ pub fn Node.decide_load(edit self, id: LoadId, verdict: Verdict) -> LoadOutcome 
   LoadOutcome { load, outcomes, sent }
 }
 
+// R21.
+pub fn Node.cancel_load(edit self, name: LoadName) -> LoadOutcome {
+  claim succeeds == load_rules.may_cancel(old self, name)
+  claim if succeeds {
+    load_rules.cancels(old self, name, self, result)
+  } else {
+    identical(self, old self)
+  }
+
+  if not @load_timers.has(name) { fail Refusal.no_offer }
+
+  load = copy @sent_loads[name]
+  var outcomes = Map<Container, Outcome>()
+  for container, sequence in load.sequences {
+    edit record = @records[container]
+    outcomes[container] = if record.is_waiting_at(sequence) {
+      record.cancel(sequence)
+    } else {
+      Outcome { word: :ignored }
+    }
+  }
+
+  _ = @load_timers.put(name, 0)
+  sent = Draft { to: load.receiver, kind: :cancel, subject: :load(load) }
+  LoadOutcome { load, outcomes, sent }
+}
+
 // R22. A load's containers are all decided alike, so any one's reply stands for them all.
 pub fn Node.receive_load(edit self, load: Frozen<Load>, from: NodeName, kind: Kind) -> LoadOutcome {
   claim load_rules.receives(old self, load, from, kind, self, result)

@@ -97,3 +97,13 @@ test "a load is resent whole until its last container stops waiting on it" {
   _ = node.receive(last, Incoming { from: "shed", kind: :cancel, sequence: 2 })
   expect_third_tick(edit node, [onward.about(first)])
 }
+
+test "cancelling a load restarts its timer, and recalls only what still waits on it" {
+  var node = Node("ramp")
+  offer = node.offer_new_load("T1", ["A", "B"])
+  _ = node.receive("A", Incoming { from: "shed", kind: :offer, sequence: 2 })
+  _ = node.tick()
+  expect node.cancel_load("T1").outcomes.values().map(own => own.word) == [:ignored, :cancelling]
+  expect node.record("A").state == :pending("shed")
+  expect_third_tick(edit node, [Draft { ..offer, kind: :cancel }])
+}
