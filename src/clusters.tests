@@ -127,6 +127,23 @@ test "a withdrawn load counts as refused, whether or not its OFFER had arrived" 
   expect cluster.play("deliver 3\ncancel-load ramp T1") == "no no-offer\n"
 }
 
+test "one container of a load can't be decided or cancelled alone, and other refusals come first" {
+  var cluster = cluster_with_load()
+  in_load = "no in-load ramp T1\n"
+  expect cluster.play("accept shed C1 1") == "no no-offer\n"
+  expect cluster.play("deliver 1\n{each("accept shed", "refuse shed", "cancel ramp")} C2 1")
+    == in_load
+  expect cluster.play("cancel ramp C2 2") == "no no-offer\n"
+  expect cluster.play("accept-load shed ramp T1\naccept shed C1 1") == in_load
+  expect cluster.play("refuse shed C1 1") == "no decided\n"
+
+  // Its later offers are its own.
+  expect cluster.play("offer shed C1 ramp\ndeliver 3\ncancel ramp C1 1") == "no no-offer\n"
+  expect cluster.play("accept ramp C1 2\noffer ramp C1 shed\ncancel ramp C1 3")
+    .starts_with("cancelling")
+  expect cluster.play("accept shed C1 1") == in_load
+}
+
 const containers: List<Text> = ["C2", "C10", "A"]
 const history_size = 1500
 

@@ -11,7 +11,7 @@ spec fn Cluster.is_up(self, name: NodeName) -> Bool {
   @nodes.get(name) is some(node) and node.is_up
 }
 
-// R2 to R7, R13 and R15 to R17.
+// R2 to R7, R13, R15 to R17, R19 to R21 and R24.
 spec fn Cluster.allows(self, event: Event) -> Bool {
   match event {
     :at_node(name, action) => @allows_action(name, action)
@@ -29,9 +29,13 @@ spec fn Cluster.allows_action(self, name: NodeName, action: Action) -> Bool {
     :add(container) => not @register.has(container)
     :move(container) => @record(name, container).state is :held
     :offer(container, target) => rules.may_offer(@record(name, container), name, target)
-    :decide(container, sequence, verdict) =>
-      rules.may_decide(@record(name, container), sequence, verdict)
+    :decide(container, sequence, verdict) => rules.may_decide(
+      @record(name, container),
+      sequence,
+      verdict,
+    ) and not @nodes[name].arrivals.has_offer(container, sequence)
     :cancel(container, sequence) => rules.may_cancel(@record(name, container), sequence)
+      and not load_rules.has_sent(@nodes[name], container, sequence)
     :offer_load(load_name, target, containers) =>
       load_rules.may_offer(@nodes[name], load_name, target, containers)
     :decide_load(id, verdict) => load_rules.may_decide(@nodes[name], id, verdict)

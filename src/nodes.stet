@@ -101,9 +101,16 @@ pub fn Node.offer(edit self, container: Container, target: NodeName) -> Outcome 
 
 pub fn Node.cancel(edit self, container: Container, sequence: Number) -> Outcome {
   spec before = (old self).record(container)
-  claim succeeds == rules.may_cancel(before, sequence)
+  claim succeeds
+    == (rules.may_cancel(before, sequence)
+      and not load_rules.has_sent(old self, container, sequence))
   claim if succeeds { rules.cancels(before, @record(container), result) }
   claim if succeeds { changes_only(old self, self, container) } else { identical(self, old self) }
+
+  // R24.
+  if @load_waits.get(container) is some(name) and @record(container).is_waiting_at(sequence) {
+    fail NamedRefusal.in_load(@name, name)
+  }
 
   outcome = edit_record(edit @records, container, (edit record) => record.cancel(sequence))
   _ = @timers.put(container, 0)
@@ -112,12 +119,20 @@ pub fn Node.cancel(edit self, container: Container, sequence: Number) -> Outcome
 
 pub fn Node.decide(edit self, container: Container, sequence: Number, verdict: Verdict) -> Outcome {
   spec before = (old self).record(container)
-  claim succeeds == rules.may_decide(before, sequence, verdict)
+  claim succeeds
+    == (rules.may_decide(before, sequence, verdict)
+      and not (old @arrivals).has_offer(container, sequence))
   claim if succeeds {
     rules.decides(before, sequence, verdict, @record(container), result)
   }
 
   claim if succeeds { changes_only(old self, self, container) } else { identical(self, old self) }
+
+  // R24.
+  if @arrivals.load_of(container, sequence) is some((sender, name)) {
+    @record(container).check_decide(sequence, verdict)
+    fail NamedRefusal.in_load(sender, name)
+  }
 
   edit_record(edit @records, container, (edit record) => record.decide(sequence, verdict))
 }

@@ -1,5 +1,5 @@
 // Why an event is answered with `no`.
-import ./names { Container }
+import ./names { Container, LoadName, NodeName }
 
 pub table Refusal | reason: Str {
   absent          | "absent"
@@ -20,10 +20,11 @@ pub table Refusal | reason: Str {
 }
 
 // A refusal that also names what's in the way.
-pub type NamedRefusal = | container(Refusal, Container)
+pub type NamedRefusal = container(Refusal, Container) | in_load(NodeName, LoadName)
 
 pub fn NamedRefusal.reason(self) -> Text {
   match self {
     :container(refusal, container) => "{refusal.reason} {container}"
+    :in_load(sender, name) => "in-load {sender} {name}"
   }
 }
