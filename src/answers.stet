@@ -1,7 +1,8 @@
 // The lines that the driver prints. Each ends in LF.
 import ./messages { Message }
 import ./names { Container }
-import ./nodes { LoadOutcome, Node }
+import ./nodes { LoadOutcome, Node, OpenLoad }
+import ./records { State }
 
 pub fn view_line(word: Str, node: Node, container: Container) -> Text {
   claim result.starts_with(word)
@@ -24,6 +25,27 @@ pub fn load_lines(node: Node, outcome: LoadOutcome) -> Text {
   var lines = "load {outcome.load.sender} {outcome.load.name} {outcome.load.sequences.size}\n"
   for container, own in outcome.outcomes { lines += view_line(own.word.name, node, container) }
   lines
+}
+
+pub fn open_lines(node: Node) -> Text {
+  claim result.starts_with("loads")
+
+  open_loads = node.open_loads()
+  var lines = "loads {node.name} {open_loads.size}\n"
+  for open in open_loads {
+    OpenLoad { load, state, containers } = open
+    lines += "open {load.sender} {load.name} {load.receiver} {state_word(state)} {containers.join(" ")}\n"
+  }
+
+  lines
+}
+
+table state_word(state: State) -> Str {
+  :absent       => "absent"
+  :held         => "held"
+  :frozen(_)    => "frozen"
+  :recalling(_) => "recalling"
+  :pending(_)   => "pending"
 }
 
 pub fn message_line(word: Str, message: Message) -> Text {

@@ -2,7 +2,7 @@
 part custody, custody_lemmas, event_rules
 
 import sorted
-import ./answers { flight_lines, is_no, load_lines, message_line, view_line }
+import ./answers { flight_lines, is_no, load_lines, message_line, open_lines, view_line }
 import ./events { Action, Event }
 import ./load_rules
 import ./messages { Draft, Incoming, Message, Outgoing }
@@ -162,6 +162,7 @@ fn Cluster.act(edit self, name: NodeName, action: Action) -> Text {
       outcome = node.cancel_load(load_name)
       announce_load(edit @network, node, outcome)
     }
+    :list_loads => open_lines(node)
     :show(container) => view_line("state", node, container)
     :tick => "ticked {name}\n" + resend_all(edit @network, name, node.tick())
     :crash => {

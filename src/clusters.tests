@@ -28,6 +28,7 @@ test "a down node says so before any other check" {
     "accept-load ramp shed T1",
     "refuse-load ramp shed T1",
     "cancel-load ramp T1",
+    "loads ramp",
     "show ramp C1",
     "tick ramp",
     "crash ramp",
@@ -142,6 +143,22 @@ test "one container of a load can't be decided or cancelled alone, and other ref
   expect cluster.play("accept ramp C1 2\noffer ramp C1 shed\ncancel ramp C1 3")
     .starts_with("cancelling")
   expect cluster.play("accept shed C1 1") == in_load
+}
+
+test "open loads are listed by sender and then name, with just the containers that are open" {
+  var cluster = cluster_with_load()
+  _ = cluster.play("add shed A\nadd cold B\noffer-load shed S ramp A\noffer-load cold U shed B")
+  expect cluster.play("deliver 1\ndeliver 3\nloads shed") == """
+    loads shed 3
+    open cold U shed pending B
+    open ramp T1 shed pending C1 C2
+    open shed S ramp frozen A
+
+    """
+  _ = cluster.play("accept-load shed ramp T1\noffer shed C1 ramp\ndeliver 5\ncancel-load ramp T1")
+  expect cluster.play("loads ramp") == "loads ramp 1\nopen ramp T1 shed recalling C2\n"
+  expect cluster.play("cancel-load cold U\ndeliver 7\nloads shed")
+    == "loads shed 1\nopen shed S ramp frozen A\n"
 }
 
 const containers: List<Text> = ["C2", "C10", "A"]

@@ -40,7 +40,7 @@ spec fn Cluster.allows_action(self, name: NodeName, action: Action) -> Bool {
       load_rules.may_offer(@nodes[name], load_name, target, containers)
     :decide_load(id, verdict) => load_rules.may_decide(@nodes[name], id, verdict)
     :cancel_load(load_name) => load_rules.may_cancel(@nodes[name], load_name)
-    :show(_) | :tick | :crash => true
+    :list_loads | :show(_) | :tick | :crash => true
   }
 }
 
@@ -103,7 +103,7 @@ spec fn follows_action(before: Cluster, name: NodeName, action: Action, after: C
       steps_load(before, after, name, outcome, none)
         and load_rules.cancels(before.nodes[name], load_name, after.nodes[name], outcome)
     }
-    :move(_) | :show(_) => identical(after, before)
+    :move(_) | :list_loads | :show(_) => identical(after, before)
     :tick => keeps_records(before, after) and only_resends(before, after, name)
     :crash => keeps_records(before, after) and carries(before, after, none, none)
   }

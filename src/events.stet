@@ -24,6 +24,7 @@ pub type Action =
   | offer_load(LoadName, target: NodeName, Manifest)
   | decide_load(LoadId, Verdict)
   | cancel_load(LoadName)
+  | list_loads
   | show(Container)
   | tick
   | crash
@@ -79,6 +80,7 @@ fn parse_event(word: Str, fields: [[u8]]) -> Event {
     ("accept-load", [n, s, l]) => :at_node(node(n), :decide_load((node(s), load_name(l)), :accept))
     ("refuse-load", [n, s, l]) => :at_node(node(n), :decide_load((node(s), load_name(l)), :refuse))
     ("cancel-load", [n, l]) => :at_node(node(n), :cancel_load(load_name(l)))
+    ("loads", [n]) => :at_node(node(n), :list_loads)
     ("show", [n, c]) => :at_node(node(n), :show(container(c)))
     ("tick", [n]) => :at_node(node(n), :tick)
     ("crash", [n]) => :at_node(node(n), :crash)
@@ -102,7 +104,7 @@ table field_count(word: Str) -> Int? {
   "offer-load" => 4
   "offer" or "accept" or "refuse" or "cancel" or "accept-load" or "refuse-load" => 3
   "add" or "move" or "show" or "split" or "heal" or "cancel-load" => 2
-  "tick" or "crash" or "restart" or "deliver" or "copy" or "drop" or "audit" => 1
+  "tick" or "crash" or "restart" or "deliver" or "copy" or "drop" or "audit" or "loads" => 1
   "net"        => 0
   else         => none
 }

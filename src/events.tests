@@ -10,6 +10,7 @@ const samples: List<(Text, Event)> = [
   ("accept-load ramp shed T1", :at_node("ramp", :decide_load(("shed", "T1"), :accept))),
   ("refuse-load ramp shed T1", :at_node("ramp", :decide_load(("shed", "T1"), :refuse))),
   ("cancel-load ramp T1", :at_node("ramp", :cancel_load("T1"))),
+  ("loads ramp", :at_node("ramp", :list_loads)),
   ("show ramp C1", :at_node("ramp", :show("C1"))),
   ("tick ramp", :at_node("ramp", :tick)),
   ("crash ramp", :at_node("ramp", :crash)),

@@ -7,6 +7,9 @@ pub data LoadOutcome {
   sent: Draft?,                       // This one message goes in place of the outcomes' own.
 }
 
+// The containers whose records are still waiting or pending on a load, and the state of those.
+pub data OpenLoad { load: Frozen<Load>, state: State, containers: List<Container> }
+
 // R19.
 pub fn Node.offer_load(
   edit self,
@@ -67,6 +70,7 @@ pub fn Node.decide_load(edit self, id: LoadId, verdict: Verdict) -> LoadOutcome 
     outcomes[container] = @records[container].decide(sequence, verdict)
   }
 
+  _ = @pending_loads.swap_remove(id)
   sent = Draft { to: load.sender, kind: verdict.kind, subject: :load(load) }
   LoadOutcome { load, outcomes, sent }
 }
@@ -109,10 +113,37 @@ pub fn Node.receive_load(edit self, load: Frozen<Load>, from: NodeName, kind: Ki
     outcomes[container] = outcome
   }
 
-  if kind is :offer | :cancel { @arrivals.add(load) }
+  if kind is :offer | :cancel {
+    @arrivals.add(load)
+    _ = if reply is none {
+      @pending_loads.add(load.id())
+    } else {
+      @pending_loads.swap_remove(load.id())
+    }
+  }
 
   sent = reply.map(reply_kind => Draft { to: from, kind: reply_kind, subject: :load(load) })
   LoadOutcome { load, outcomes, sent }
+}
+
+// R25.
+pub fn Node.open_loads(self) -> List<OpenLoad> {
+  waiting = @load_timers.iter().map((name, _) => @sent_loads[name])
+  pending = @pending_loads.map(id => @arrivals.loads[id])
+  (waiting + pending).sorted_by(load => load.id()).map(load => @open_part(load))
+}
+
+fn Node.open_part(self, load: Frozen<Load>) -> OpenLoad {
+  var open = OpenLoad { load, state: :absent, containers: [] }
+  for container, sequence in load.sequences {
+    record = @record(container)
+    if record.sequence == sequence and record.state is :frozen(_) | :recalling(_) | :pending(_) {
+      open.state = record.state
+      open.containers.push(container)
+    }
+  }
+
+  open
 }
 
 // R23. The records that wait on a load are all frozen or all recalling, so any one of them says

@@ -7,7 +7,7 @@ import ./load_rules
 import ./loads { Load, LoadId, Manifest }
 import ./messages { Draft, Incoming, Kind, Outgoing }
 import ./names { Container, LoadName, NodeName, Number }
-import ./records { Outcome, Record, Verdict }
+import ./records { Outcome, Record, State, Verdict }
 import ./refusals { NamedRefusal, Refusal }
 import ./rules
 
@@ -27,6 +27,7 @@ pub type Node {
   load_waits: Map<Container, LoadName> = Map(),  // The other waiting records, and their loads.
   load_timers: SortedMap<LoadName, Ticks> = SortedMap.new(),  // One for each of those loads.
   pub readonly arrivals: Arrivals = Arrivals(),
+  pending_loads: Set<LoadId> = Set(),  // So that `open_loads` needn't read the finished ones.
 }
   claim @timers.is_valid() and @load_timers.is_valid()
   // No wait is forgotten, and nothing is resent once its wait is over.
