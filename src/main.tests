@@ -62,15 +62,19 @@ test "each answer is written before the next line is awaited" with scenarios {
 }
 
 // The owner's examples follow. In a transcript, `> ` marks a line of input, and the rest is output.
-fn expect_transcript(arguments: Str, transcript: Str) {
+fn expect_transcript(arguments: Str, transcript: Str, fault: Str? = none) {
   var input = "", stdout = ""
   for line in transcript.lines() {
     if line.strip_prefix("> ") is some(event) { input += "{event}\n" } else { stdout += "{line}\n" }
   }
 
-  with_tool(() => {
-    expect run_command(arguments, input: input) == CommandResult { stdout }
-  })
+  expected = if fault is some(message) {
+    failure(message, stdout)
+  } else {
+    CommandResult { stdout }
+  }
+
+  with_tool(() => { expect run_command(arguments, input: input) == expected })
 }
 
 test "example: a handover" with scenarios {
@@ -330,4 +334,457 @@ test "example: failures" with scenarios {
     expect run_command("ramp shed", input: "add dock C1\n") == failure("line 1: unknown-node")
     expect run_command("ramp") == failure("arguments: missing")
   })
+}
+
+test "example: a load is handed over" with scenarios {
+  expect_transcript(
+    "ramp shed",
+    """
+      > add ramp C2
+      added ramp C2 held 0
+      > add ramp C10
+      added ramp C10 held 0
+      > offer ramp C2 shed
+      offered ramp C2 frozen 1 shed
+      send 1 ramp shed OFFER C2 1
+      > deliver 1
+      received shed C2 pending 1 ramp
+      > refuse shed C2 1
+      refused shed C2 absent 1
+      send 2 shed ramp REFUSED C2 1
+      > deliver 2
+      returned ramp C2 held 1
+      > offer-load ramp T1 shed C2 C10
+      load ramp T1 2
+      offered ramp C10 frozen 1 shed
+      offered ramp C2 frozen 2 shed
+      send 3 ramp shed OFFER load T1 C10 1 C2 2
+      > accept-load shed ramp T1
+      no no-offer
+      > net
+      net 1
+      flight 3 ramp shed OFFER load T1 C10 1 C2 2
+      > copy 3
+      load ramp T1 2
+      received shed C10 pending 1 ramp
+      received shed C2 pending 2 ramp
+      > deliver 3
+      load ramp T1 2
+      ignored shed C10 pending 1 ramp
+      ignored shed C2 pending 2 ramp
+      > loads shed
+      loads shed 1
+      open ramp T1 shed pending C10 C2
+      > audit C2
+      responsible C2 ramp
+      > accept-load shed ramp T1
+      load ramp T1 2
+      accepted shed C10 held 1
+      accepted shed C2 held 2
+      send 4 shed ramp ACCEPTED load T1 C10 1 C2 2
+      > audit C2
+      responsible C2 shed
+      > audit C10
+      responsible C10 shed
+      > loads ramp
+      loads ramp 1
+      open ramp T1 shed frozen C10 C2
+      > deliver 4
+      load ramp T1 2
+      released ramp C10 absent 1
+      released ramp C2 absent 2
+      > loads ramp
+      loads ramp 0
+      > move shed C10
+      movable shed C10 held 1
+      """,
+  )
+}
+
+test "example: a load's refusals" with scenarios {
+  expect_transcript(
+    "ramp shed",
+    """
+      > add ramp C1
+      added ramp C1 held 0
+      > add ramp C2
+      added ramp C2 held 0
+      > add shed C3
+      added shed C3 held 0
+      > offer ramp C2 shed
+      offered ramp C2 frozen 1 shed
+      send 1 ramp shed OFFER C2 1
+      > offer-load ramp T1 ramp C9
+      no self
+      > offer-load ramp T1 shed C1 C3 C2
+      no absent C3
+      > offer-load ramp T1 shed C1 C2 C1
+      no frozen C2
+      > offer-load ramp T1 shed C1 C1 C2
+      no duplicate C1
+      > show ramp C1
+      state ramp C1 held 0
+      > offer-load ramp T1 shed C1
+      load ramp T1 1
+      offered ramp C1 frozen 1 shed
+      send 2 ramp shed OFFER load T1 C1 1
+      > offer-load ramp T1 shed C9
+      no exists
+      > offer-load shed T1 ramp C3
+      load shed T1 1
+      offered shed C3 frozen 1 ramp
+      send 3 shed ramp OFFER load T1 C3 1
+      > deliver 2
+      load ramp T1 1
+      received shed C1 pending 1 ramp
+      > loads shed
+      loads shed 2
+      open ramp T1 shed pending C1
+      open shed T1 ramp frozen C3
+      > accept-load shed shed T1
+      no no-offer
+      > cancel-load ramp T2
+      no no-offer
+      > crash ramp
+      crashed ramp
+      > offer-load ramp T1 ramp C1
+      no down
+      > loads ramp
+      no down
+      > offer-load shed T2 ramp
+      """,
+    fault: "line 20: missing",
+  )
+}
+
+test "example: a load is withdrawn before its OFFER arrives" with scenarios {
+  expect_transcript(
+    "ramp shed",
+    """
+      > add ramp C1
+      added ramp C1 held 0
+      > add ramp C2
+      added ramp C2 held 0
+      > offer-load ramp T1 shed C1 C2
+      load ramp T1 2
+      offered ramp C1 frozen 1 shed
+      offered ramp C2 frozen 1 shed
+      send 1 ramp shed OFFER load T1 C1 1 C2 1
+      > cancel-load ramp T1
+      load ramp T1 2
+      cancelling ramp C1 recalling 1 shed
+      cancelling ramp C2 recalling 1 shed
+      send 2 ramp shed CANCEL load T1 C1 1 C2 1
+      > deliver 2
+      load ramp T1 2
+      withdrawn shed C1 absent 1
+      withdrawn shed C2 absent 1
+      send 3 shed ramp REFUSED load T1 C1 1 C2 1
+      > deliver 1
+      load ramp T1 2
+      replayed shed C1 absent 1
+      replayed shed C2 absent 1
+      send 4 shed ramp REFUSED load T1 C1 1 C2 1
+      > accept-load shed ramp T1
+      no decided
+      > refuse-load shed ramp T1
+      load ramp T1 2
+      repeated shed C1 absent 1
+      repeated shed C2 absent 1
+      send 5 shed ramp REFUSED load T1 C1 1 C2 1
+      > deliver 3
+      load ramp T1 2
+      returned ramp C1 held 1
+      returned ramp C2 held 1
+      > cancel-load ramp T1
+      no no-offer
+      > crash ramp
+      crashed ramp
+      > restart ramp
+      restarted ramp
+      > offer-load ramp T1 shed C2
+      no exists
+      > offer-load ramp T2 shed C2
+      load ramp T2 1
+      offered ramp C2 frozen 2 shed
+      send 6 ramp shed OFFER load T2 C2 2
+      > deliver 4
+      load ramp T1 2
+      ignored ramp C1 held 1
+      ignored ramp C2 frozen 2 shed
+      """,
+  )
+}
+
+test "example: a load's containers can't be decided alone" with scenarios {
+  expect_transcript(
+    "ramp shed",
+    """
+      > add ramp C1
+      added ramp C1 held 0
+      > add ramp C2
+      added ramp C2 held 0
+      > offer-load ramp T1 shed C1 C2
+      load ramp T1 2
+      offered ramp C1 frozen 1 shed
+      offered ramp C2 frozen 1 shed
+      send 1 ramp shed OFFER load T1 C1 1 C2 1
+      > accept shed C1 1
+      no no-offer
+      > deliver 1
+      load ramp T1 2
+      received shed C1 pending 1 ramp
+      received shed C2 pending 1 ramp
+      > accept shed C1 1
+      no in-load ramp T1
+      > refuse shed C2 1
+      no in-load ramp T1
+      > cancel ramp C2 1
+      no in-load ramp T1
+      > cancel ramp C2 2
+      no no-offer
+      > refuse-load shed ramp T1
+      load ramp T1 2
+      refused shed C1 absent 1
+      refused shed C2 absent 1
+      send 2 shed ramp REFUSED load T1 C1 1 C2 1
+      > refuse shed C1 1
+      no in-load ramp T1
+      > accept shed C1 1
+      no decided
+      > deliver 2
+      load ramp T1 2
+      returned ramp C1 held 1
+      returned ramp C2 held 1
+      > offer ramp C1 shed
+      offered ramp C1 frozen 2 shed
+      send 3 ramp shed OFFER C1 2
+      > deliver 3
+      received shed C1 pending 2 ramp
+      > accept shed C1 2
+      accepted shed C1 held 2
+      send 4 shed ramp ACCEPTED C1 2
+      > refuse shed C1 1
+      no in-load ramp T1
+      """,
+  )
+}
+
+test "example: one container comes back before the ACCEPTED" with scenarios {
+  expect_transcript(
+    "ramp shed cold",
+    """
+      > add ramp C1
+      added ramp C1 held 0
+      > add ramp C2
+      added ramp C2 held 0
+      > offer-load ramp T1 shed C1 C2
+      load ramp T1 2
+      offered ramp C1 frozen 1 shed
+      offered ramp C2 frozen 1 shed
+      send 1 ramp shed OFFER load T1 C1 1 C2 1
+      > deliver 1
+      load ramp T1 2
+      received shed C1 pending 1 ramp
+      received shed C2 pending 1 ramp
+      > accept-load shed ramp T1
+      load ramp T1 2
+      accepted shed C1 held 1
+      accepted shed C2 held 1
+      send 2 shed ramp ACCEPTED load T1 C1 1 C2 1
+      > drop 2
+      dropped 2
+      > offer shed C1 ramp
+      offered shed C1 frozen 2 ramp
+      send 3 shed ramp OFFER C1 2
+      > deliver 3
+      received ramp C1 pending 2 shed
+      > accept ramp C1 2
+      accepted ramp C1 held 2
+      send 4 ramp shed ACCEPTED C1 2
+      > offer ramp C1 cold
+      offered ramp C1 frozen 3 cold
+      send 5 ramp cold OFFER C1 3
+      > cancel-load ramp T1
+      load ramp T1 2
+      ignored ramp C1 frozen 3 cold
+      cancelling ramp C2 recalling 1 shed
+      send 6 ramp shed CANCEL load T1 C1 1 C2 1
+      > loads ramp
+      loads ramp 1
+      open ramp T1 shed recalling C2
+      > tick ramp
+      ticked ramp
+      > tick ramp
+      ticked ramp
+      > tick ramp
+      ticked ramp
+      send 7 ramp cold OFFER C1 3
+      send 8 ramp shed CANCEL load T1 C1 1 C2 1
+      > deliver 8
+      load ramp T1 2
+      replayed shed C1 frozen 2 ramp
+      replayed shed C2 held 1
+      send 9 shed ramp ACCEPTED load T1 C1 1 C2 1
+      > deliver 9
+      load ramp T1 2
+      ignored ramp C1 frozen 3 cold
+      released ramp C2 absent 1
+      > audit C1
+      responsible C1 ramp
+      > audit C2
+      responsible C2 shed
+      """,
+  )
+}
+
+test "example: a load's timer, and a crash" with scenarios {
+  expect_transcript(
+    "ramp shed cold",
+    """
+      > add ramp A
+      added ramp A held 0
+      > add ramp B
+      added ramp B held 0
+      > add ramp Z
+      added ramp Z held 0
+      > offer-load ramp T2 shed A
+      load ramp T2 1
+      offered ramp A frozen 1 shed
+      send 1 ramp shed OFFER load T2 A 1
+      > offer-load ramp T10 cold B
+      load ramp T10 1
+      offered ramp B frozen 1 cold
+      send 2 ramp cold OFFER load T10 B 1
+      > offer ramp Z shed
+      offered ramp Z frozen 1 shed
+      send 3 ramp shed OFFER Z 1
+      > tick ramp
+      ticked ramp
+      > cancel-load ramp T10
+      load ramp T10 1
+      cancelling ramp B recalling 1 cold
+      send 4 ramp cold CANCEL load T10 B 1
+      > tick ramp
+      ticked ramp
+      > tick ramp
+      ticked ramp
+      send 5 ramp shed OFFER Z 1
+      send 6 ramp shed OFFER load T2 A 1
+      > tick ramp
+      ticked ramp
+      send 7 ramp cold CANCEL load T10 B 1
+      > crash ramp
+      crashed ramp
+      > restart ramp
+      restarted ramp
+      send 8 ramp shed OFFER Z 1
+      send 9 ramp cold CANCEL load T10 B 1
+      send 10 ramp shed OFFER load T2 A 1
+      > tick ramp
+      ticked ramp
+      > tick ramp
+      ticked ramp
+      > split ramp shed
+      split ramp shed
+      > deliver 10
+      no split
+      > heal ramp shed
+      healed ramp shed
+      > deliver 10
+      load ramp T2 1
+      received shed A pending 1 ramp
+      > crash shed
+      crashed shed
+      > accept-load shed ramp T2
+      no down
+      > restart shed
+      restarted shed
+      > loads shed
+      loads shed 1
+      open ramp T2 shed pending A
+      > accept-load cold ramp T2
+      no no-offer
+      > loads ramp
+      loads ramp 2
+      open ramp T10 cold recalling B
+      open ramp T2 shed frozen A
+      """,
+  )
+}
+
+test "example: a whole load is offered back" with scenarios {
+  expect_transcript(
+    "ramp shed",
+    """
+      > add ramp C1
+      added ramp C1 held 0
+      > add ramp C2
+      added ramp C2 held 0
+      > offer-load ramp OUT shed C1 C2
+      load ramp OUT 2
+      offered ramp C1 frozen 1 shed
+      offered ramp C2 frozen 1 shed
+      send 1 ramp shed OFFER load OUT C1 1 C2 1
+      > deliver 1
+      load ramp OUT 2
+      received shed C1 pending 1 ramp
+      received shed C2 pending 1 ramp
+      > accept-load shed ramp OUT
+      load ramp OUT 2
+      accepted shed C1 held 1
+      accepted shed C2 held 1
+      send 2 shed ramp ACCEPTED load OUT C1 1 C2 1
+      > offer-load shed BACK ramp C2 C1
+      load shed BACK 2
+      offered shed C1 frozen 2 ramp
+      offered shed C2 frozen 2 ramp
+      send 3 shed ramp OFFER load BACK C1 2 C2 2
+      > deliver 3
+      load shed BACK 2
+      received ramp C1 pending 2 shed
+      received ramp C2 pending 2 shed
+      > tick ramp
+      ticked ramp
+      > tick ramp
+      ticked ramp
+      > tick ramp
+      ticked ramp
+      > cancel-load ramp OUT
+      no no-offer
+      > loads ramp
+      loads ramp 1
+      open shed BACK ramp pending C1 C2
+      > deliver 2
+      load ramp OUT 2
+      ignored ramp C1 pending 2 shed
+      ignored ramp C2 pending 2 shed
+      > cancel-load shed BACK
+      load shed BACK 2
+      cancelling shed C1 recalling 2 ramp
+      cancelling shed C2 recalling 2 ramp
+      send 4 shed ramp CANCEL load BACK C1 2 C2 2
+      > deliver 4
+      load shed BACK 2
+      withdrawn ramp C1 absent 2
+      withdrawn ramp C2 absent 2
+      send 5 ramp shed REFUSED load BACK C1 2 C2 2
+      > accept-load shed ramp OUT
+      load ramp OUT 2
+      repeated shed C1 recalling 2 ramp
+      repeated shed C2 recalling 2 ramp
+      send 6 shed ramp ACCEPTED load OUT C1 1 C2 1
+      > loads ramp
+      loads ramp 0
+      """,
+  )
+}
+
+test "example: a load has at most 100 containers" with scenarios {
+  full = "offer-load ramp T1 shed " + List.filled_by(100, i => "C{i + 1}").join(" ")
+  expect_transcript(
+    "ramp shed",
+    "> {full}\nno absent C1\n> {full} C101\n> net",
+    fault: "line 2: malformed",
+  )
 }
