@@ -162,6 +162,9 @@ test "open loads are listed by sender and then name, with just the containers th
 }
 
 const containers: List<Text> = ["C2", "C10", "A"]
+
+// With loads there are more, so that a node often holds several.
+const load_containers: List<Text> = containers + ["T1", "9", "Z", "B"]
 const history_size = 1500
 
 fn pick(edit rng: Rng, choices: [Text]) -> Text { choices[rng.below(choices.size)] }
@@ -183,16 +186,61 @@ fn Cluster.random_message_id(self, edit rng: Rng) -> Int {
   rng.choice(candidates)?.id else rng.between(1, 99)
 }
 
+// Most of these are aimed at containers that are held, or at one of the node's latest loads.
+fn Cluster.random_load_event(self, edit rng: Rng, node: Text, other: Text) -> Text {
+  var typed = load_containers.filter(container => @nodes[node].record(container).state is :held)
+  if typed.is_empty() or rng.chance(0.1) { typed.push(pick(edit rng, load_containers)) }
+  rng.shuffle(edit typed)
+  if rng.chance(0.4) { typed.truncate(rng.between(1, typed.size)) }
+
+  new_name = "T{rng.below(200)}"
+  sent = pick(edit rng, @nodes[node].sent_loads.keys().last_items(2) + [new_name])
+  known = @nodes[node].arrivals.loads.keys().map(((sender, name)) => "{sender} {name}")
+  heard = pick(edit rng, known.last_items(2) + ["{other} {sent}"])
+
+  match rng.below(12) {
+    0..=4 => "offer-load {node} {new_name} {other} {typed.join(" ")}"
+    5..=8 => "accept-load {node} {heard}"
+    9 => "refuse-load {node} {heard}"
+    10 => "cancel-load {node} {sent}"
+    else => "loads {node}"
+  }
+}
+
+// Takes a container that the node has just accepted back to a sender that's still waiting.
+fn Cluster.random_early_return(self, edit rng: Rng, container: Text) -> Text? {
+  for name, node in @nodes {
+    record = node.record(container)
+    if record.awaited_peer() is some(peer) and @nodes[peer].record(container).state is :held {
+      return pick(edit rng, [
+        "offer {peer} {container} {name}",
+        "offer-load {peer} R{rng.below(200)} {name} {container}",
+      ])
+    }
+  }
+
+  none
+}
+
 // Any event can come up, but most are aimed at a live record or message, so that containers
 // change hands many times in one history.
-fn Cluster.random_event(self, edit rng: Rng) -> Text {
-  container = pick(edit rng, containers)
+fn Cluster.random_event(self, edit rng: Rng, has_loads: Bool) -> Text {
+  container = pick(edit rng, if has_loads { load_containers } else { containers })
   involved = node_names.filter(name => @nodes[name].record(container).state is not :absent)
   node = pick(edit rng, node_names + involved + involved + involved)
   other = pick(edit rng, node_names)
+  if has_loads and rng.chance(0.3) and @random_early_return(edit rng, container) is some(event) {
+    return event
+  }
+
+  if has_loads and rng.chance(0.35) { return @random_load_event(edit rng, node, other) }
+
   current = max(@nodes[node].record(container).sequence, 1)
   sequence = if rng.chance(0.8) { current } else { rng.between(1, current + 1) }
   id = @random_message_id(edit rng)
+
+  // Loads need a busier network, or few would get far.
+  if has_loads and rng.chance(0.3) { return "deliver {id}" }
 
   match rng.below(50) {
     0..=1 => "add {node} {container}"
@@ -215,10 +263,15 @@ fn Cluster.random_event(self, edit rng: Rng) -> Text {
 }
 
 // Plays a random history, and calls `check` after each event.
-fn random_history<E>(seed: u64, size: Size, check: fn(Cluster) fails E) -> Cluster {
+fn random_history<E>(
+  seed: u64,
+  has_loads: Bool,
+  size: Size,
+  check: fn(Cluster) fails E,
+) -> Cluster {
   var rng = random.new(seed), cluster = Cluster(node_names)
   for _ in 0..size {
-    _ = cluster.play(cluster.random_event(edit rng))
+    _ = cluster.play(cluster.random_event(edit rng, has_loads))
     check(cluster)
   }
 
@@ -237,15 +290,49 @@ fn Cluster.has_waits(self) -> Bool {
 
 test "random histories hand containers over many times" {
   deep = List.filled_by(20, seed => u64(seed)).count(seed => {
-    cluster = random_history(seed, history_size, _ => {})
+    cluster = random_history(seed, false, history_size, _ => {})
     cluster.nodes.any((_, node) => node.records.any((_, record) => record.sequence >= 5))
   })
 
   expect deep >= 10
 }
 
+// Whether some of an accepted load's containers still wait on it, and others have come back.
+fn Cluster.has_part_returned(self) -> Bool {
+  @nodes.any(
+    (_, node) => node.open_loads().any(open => open.containers.size < open.load.sequences.size)
+  )
+}
+
+test "random histories with loads often bring part of one back early" {
+  reached = List.filled_by(20, seed => u64(seed)).count(seed => {
+    var found = false
+    _ = random_history(seed, true, history_size, cluster => {
+      found = found or cluster.has_part_returned()
+    })
+
+    found
+  })
+
+  expect reached >= 10
+}
+
+test "P8: a load's receiver has the same decision on all of it, or has none" (seed: u64) {
+  _ = random_history(seed, true, history_size, cluster => {
+    for _, node in cluster.nodes {
+      for _, load in node.sent_loads {
+        verdicts = load.sequences.map((container, sequence) => {
+          cluster.nodes[load.receiver].record(container).decisions.get(sequence)?.verdict
+        })
+
+        expect verdicts.all(verdict => verdict == verdicts[0])
+      }
+    }
+  })
+}
+
 test "P5: each container has one responsible node, and at most one holder" (seed: u64) {
-  _ = random_history(seed, history_size, cluster => {
+  _ = random_history(seed, each(false, true), history_size, cluster => {
     for container in cluster.register {
       expect cluster.nodes.count((_, node) => cluster.is_responsible(node, container)) == 1
       expect cluster.holder_count(container) <= 1
@@ -254,11 +341,13 @@ test "P5: each container has one responsible node, and at most one holder" (seed
 }
 
 test "P6: a crash and a restart at any point keep the node's records" (seed: u64) {
-  _ = random_history(seed, history_size, cluster => {
+  _ = random_history(seed, each(false, true), history_size, cluster => {
     var after = copy cluster
     for name in node_names {
       _ = after.play("crash {name}\nrestart {name}")
       expect after.nodes[name].is_up and after.nodes[name].records == cluster.nodes[name].records
+      expect after.nodes[name].sent_loads.keys() == cluster.nodes[name].sent_loads.keys()
+      expect after.nodes[name].arrivals.loads.keys() == cluster.nodes[name].arrivals.loads.keys()
     }
   })
 }
@@ -271,7 +360,13 @@ fn Cluster.play_calm_round(edit self, edit rng: Rng) {
   }
 
   for name in node_names {
-    for container in containers {
+    for (sender, load_name) in @nodes[name].arrivals.loads.keys() {
+      if @play("loads {name}").contains("open {sender} {load_name} ") {
+        _ = @play("{pick(edit rng, ["accept", "refuse"])}-load {name} {sender} {load_name}")
+      }
+    }
+
+    for container in load_containers {
       record = copy @nodes[name].record(container)
       if record.state is :pending(_) {
         _ = @play("{pick(edit rng, ["accept", "refuse"])} {name} {container} {record.sequence}")
@@ -281,7 +376,8 @@ fn Cluster.play_calm_round(edit self, edit rng: Rng) {
 }
 
 test "P7: once the network works, every wait ends with one holder" (seed: u64, size: u8) {
-  var cluster = random_history(seed, 6 * Int(size), _ => {}), rng = random.new(seed)
+  var cluster = random_history(seed, each(false, true), 6 * Int(size), _ => {})
+  var rng = random.new(seed)
   for name in node_names {
     _ = cluster.play("restart {name}")
     for other in node_names { _ = cluster.play("heal {name} {other}") }
@@ -296,8 +392,9 @@ test "P7: once the network works, every wait ends with one holder" (seed: u64, s
 
 test "every answer matches a plain model of the spec" (seed: u64) {
   var rng = random.new(seed), cluster = Cluster(node_names), plain = Model()
+  has_loads = each(false, true)
   for _ in 0..history_size {
-    event = cluster.random_event(edit rng)
+    event = cluster.random_event(edit rng, has_loads)
     expect cluster.play(event) == plain.answer(event)
   }
 }

@@ -1,4 +1,4 @@
-// A slow, plain version of R1 to R17, written from the spec's words. It shares no code with the
+// A slow, plain version of R1 to R25, written from the spec's words. It shares no code with the
 // program, and takes only well-formed lines.
 
 data Entry {
@@ -9,7 +9,16 @@ data Entry {
   timer: Int = 0,
 }
 
-data Flight { id: Int, from: Text, to: Text, kind: Text, container: Text, sequence: Int }
+data Shipment {
+  sender: Text,
+  name: Text,
+  receiver: Text,
+  offers: List<(Text, Int)>,
+  timer: Int = 0,
+}
+
+// What it's about is kept as it's printed: `C SEQ`, or `load L C SEQ C SEQ...`.
+data Flight { id: Int, from: Text, to: Text, kind: Text, about: Text }
 
 pub type Model {
   entries: Map<(Text, Text), Entry> = Map(),  // By container and node.
@@ -18,12 +27,13 @@ pub type Model {
   cut: List<(Text, Text)> = [],
   flights: List<Flight> = [],
   sent_count: Int = 0,
+  loads: List<Shipment> = [],
 }
 
 pub fn Model.new() -> Model { Model {} }
 
 fn Entry.is_waiting(self) -> Bool { @state == "frozen" or @state == "recalling" }
-fn Flight.line(self) -> Text { "{@id} {@from} {@to} {@kind} {@container} {@sequence}\n" }
+fn Flight.line(self) -> Text { "{@id} {@from} {@to} {@kind} {@about}\n" }
 fn number(field: Str) -> Int { field.to_int() else panic("the line is well formed") }
 
 fn Model.entry(self, n: Text, c: Text) -> Entry { @entries.get((c, n)) else Entry {} }
@@ -40,15 +50,21 @@ fn Model.store(edit self, word: Str, n: Text, c: Text, take entry: Entry) -> Tex
 }
 
 fn Model.send(edit self, from: Text, to: Text, kind: Text, container: Text, sequence: Int) -> Text {
+  @post(from, to, kind, "{container} {sequence}")
+}
+
+fn Model.post(edit self, from: Text, to: Text, kind: Text, about: Text) -> Text {
   @sent_count += 1
-  flight = Flight { id: @sent_count, from, to, kind, container, sequence }
+  flight = Flight { id: @sent_count, from, to, kind, about }
   @flights.push(flight)
   "send {flight.line()}"
 }
 
 pub fn Model.answer(edit self, line: Str) -> Text {
   fields: List<Text> = line.words().map(word => copy word)
-  needs_up = ["add", "move", "offer", "accept", "refuse", "cancel", "show", "tick", "crash"]
+  needs_up: List<Text> = [
+    "add", "move", "offer", "accept", "refuse", "cancel", "show", "tick", "crash",
+  ] + ["offer-load", "accept-load", "refuse-load", "cancel-load", "loads"]
   if needs_up.has(fields[0]) and @down.has(fields[1]) { return "no down\n" }
 
   match fields[..] {
@@ -67,9 +83,15 @@ pub fn Model.answer(edit self, line: Str) -> Text {
     ["cancel", n, c, seq] => {
       entry = @entry(n, c)
       if not entry.is_waiting() or entry.sequence != number(seq) { return "no no-offer\n" }
+      if @in_load(c, entry.sequence) is some(refusal) { return refusal }
       view = @store("cancelling", n, c, Entry { ..entry, state: "recalling", timer: 0 })
       view + @send(n, entry.peer, "CANCEL", c, entry.sequence)
     }
+    ["offer-load", n, l, m, ..] => @offer_load(n, l, m, fields[4..])
+    ["accept-load", n, s, l] => @decide_load(n, s, l, "ACCEPTED", "held")
+    ["refuse-load", n, s, l] => @decide_load(n, s, l, "REFUSED", "absent")
+    ["cancel-load", n, l] => @cancel_load(n, l)
+    ["loads", n] => @list_loads(n)
     ["show", n, c] => @view("state", n, c)
     ["deliver" | "copy" | "drop", id] => @carry(fields[0], number(id))
     ["tick", n] => "ticked {n}\n" + @advance_timers(n, 1)
@@ -112,10 +134,12 @@ fn Model.decide(edit self, n: Text, c: Text, sequence: Int, kind: Text, state: T
   var entry = @entry(n, c)
   if entry.decisions.get(sequence) is some((stored, offerer)) {
     if stored != kind { return "no decided\n" }
+    if @in_load(c, sequence) is some(refusal) { return refusal }
     return @view("repeated", n, c) + @send(n, offerer, kind, c, sequence)
   }
 
   if entry.state != "pending" or entry.sequence != sequence { return "no no-offer\n" }
+  if @in_load(c, sequence) is some(refusal) { return refusal }
 
   entry.decisions[sequence] = (kind, entry.peer)
   view = @store(kind.lower_ascii(), n, c, Entry { ..entry, state })
@@ -132,26 +156,48 @@ fn Model.carry(edit self, word: Str, id: Int) -> Text {
 }
 
 fn Model.receive(edit self, message: Flight) -> Text {
-  Flight { from, to: n, kind, container: c, sequence, .. } = message
+  var fields = message.about.words().list(), lines = "", replies = List<Text>()
+  if fields[0] == "load" {
+    sender = if ["OFFER", "CANCEL"].has(message.kind) { message.from } else { message.to }
+    lines = "load {sender} {fields[1]} {fields.size / 2 - 1}\n"
+    fields.remove_range(0, 2)
+  }
+
+  for pair in fields.chunks(2) {
+    (view, reply) = @receive_one(message, pair[0], number(pair[1]))
+    lines += view
+    if reply is some(kind) { _ = replies.push_unique(kind) }
+  }
+
+  // If they ever differed, a second line would show it.
+  for kind in replies {
+    lines += @post(message.to, message.from, kind, message.about)
+  }
+
+  lines
+}
+
+// Returns the line to print, and the type of the reply.
+fn Model.receive_one(edit self, message: Flight, c: Text, sequence: Int) -> (Text, Text?) {
+  Flight { from, to: n, kind, .. } = message
   var entry = @entry(n, c)
   if (kind == "OFFER" or kind == "CANCEL") and entry.decisions.get(sequence) is some((stored, _)) {
-    return @view("replayed", n, c) + @send(n, from, stored, c, sequence)
+    return (@view("replayed", n, c), stored)
   }
 
   fresh = sequence > entry.sequence and (entry.state == "absent" or entry.is_waiting())
   matches = sequence == entry.sequence and from == entry.peer
   if kind == "OFFER" and fresh {
-    @store("received", n, c, Entry { ..entry, state: "pending", sequence, peer: from })
+    (@store("received", n, c, Entry { ..entry, state: "pending", sequence, peer: from }), none)
   } else if kind == "CANCEL" and (fresh or (matches and entry.state == "pending")) {
     entry.decisions[sequence] = ("REFUSED", from)
-    view = @store("withdrawn", n, c, Entry { ..entry, state: "absent", sequence })
-    view + @send(n, from, "REFUSED", c, sequence)
+    (@store("withdrawn", n, c, Entry { ..entry, state: "absent", sequence }), "REFUSED")
   } else if kind == "ACCEPTED" and matches and entry.is_waiting() {
-    @store("released", n, c, Entry { ..entry, state: "absent" })
+    (@store("released", n, c, Entry { ..entry, state: "absent" }), none)
   } else if kind == "REFUSED" and matches and entry.is_waiting() {
-    @store("returned", n, c, Entry { ..entry, state: "held" })
+    (@store("returned", n, c, Entry { ..entry, state: "held" }), none)
   } else {
-    @view("ignored", n, c)
+    (@view("ignored", n, c), none)
   }
 }
 
@@ -159,7 +205,7 @@ fn Model.advance_timers(edit self, n: Text, ticks: Int) -> Text {
   var lines = ""
   for c in @added.sorted() {
     var entry = @entry(n, c)
-    if not entry.is_waiting() { continue }
+    if not entry.is_waiting() or @in_load(c, entry.sequence) is not none { continue }
     entry.timer += ticks
     if entry.timer >= 3 {
       entry.timer = 0
@@ -168,6 +214,18 @@ fn Model.advance_timers(edit self, n: Text, ticks: Int) -> Text {
     }
 
     @entries[(c, n)] = entry
+  }
+
+  for at in 0..@loads.size {
+    load = copy @loads[at]
+    open = @open_containers(n, load)
+    if load.sender != n or open.is_empty() { continue }
+    @loads[at].timer += ticks
+    if @loads[at].timer >= 3 {
+      @loads[at].timer = 0
+      kind: Text = if @entry(n, open[0]).state == "frozen" { "OFFER" } else { "CANCEL" }
+      lines += @post(n, load.receiver, kind, load.about())
+    }
   }
 
   lines
@@ -187,4 +245,104 @@ fn Model.audit(self, c: Text) -> Text {
   }
 
   lines
+}
+
+fn Shipment.heading(self) -> Text { "load {@sender} {@name} {@offers.size}\n" }
+
+fn Shipment.about(self) -> Text {
+  "load {@name}" + @offers.map(((c, sequence)) => " {c} {sequence}").join("")
+}
+
+fn Model.find_load(self, s: Text, l: Text) -> Int? {
+  @loads.find_where(load => load.sender == s and load.name == l)
+}
+
+fn Model.in_load(self, c: Text, sequence: Int) -> Text? {
+  load = try @loads.first_where(load => load.offers.has((c, sequence)))
+  "no in-load {load.sender} {load.name}\n"
+}
+
+// Those whose records at N are waiting or pending on the load.
+fn Model.open_containers(self, n: Text, load: Shipment) -> List<Text> {
+  load.offers
+    .filter(((c, sequence)) => {
+      entry = @entry(n, c)
+      entry.sequence == sequence and (entry.is_waiting() or entry.state == "pending")
+    })
+    .map(offer => offer.0)
+}
+
+fn Model.offer_load(edit self, n: Text, l: Text, m: Text, typed: [Text]) -> Text {
+  if m == n { return "no self\n" }
+  if @find_load(n, l) is not none { return "no exists\n" }
+  for at, c in typed {
+    entry = @entry(n, c)
+    if typed[..at].has(c) { return "no duplicate {c}\n" }
+    if entry.state != "held" { return "no {entry.state} {c}\n" }
+    if entry.sequence == 999999999999999 { return "no exhausted {c}\n" }
+  }
+
+  offers = typed.sorted().map(c => (c, @entry(n, c).sequence + 1))
+  load = Shipment { sender: n, name: l, receiver: m, offers }
+  @loads.push(load)
+  @loads.sort_by(each_load => (each_load.sender, each_load.name))
+
+  var lines = load.heading()
+  for (c, sequence) in load.offers {
+    lines += @store("offered", n, c, Entry { ..@entry(n, c), state: "frozen", sequence, peer: m })
+  }
+
+  lines + @post(n, m, "OFFER", load.about())
+}
+
+fn Model.decide_load(edit self, n: Text, s: Text, l: Text, kind: Text, state: Text) -> Text {
+  at = @find_load(s, l) else return "no no-offer\n"
+  load = copy @loads[at]
+  stored = load.offers.filter_map(((c, sequence)) => copy @entry(n, c).decisions.get(sequence)?.0)
+  if stored.any(earlier => earlier != kind) { return "no decided\n" }
+  if stored.is_empty() and (load.receiver != n or @open_containers(n, load).is_empty()) {
+    return "no no-offer\n"
+  }
+
+  var lines = load.heading()
+  for (c, sequence) in load.offers {
+    var entry = @entry(n, c)
+    if stored.is_empty() {
+      entry.decisions[sequence] = (kind, s)
+      lines += @store(kind.lower_ascii(), n, c, Entry { ..entry, state })
+    } else {
+      lines += @view("repeated", n, c)
+    }
+  }
+
+  lines + @post(n, s, kind, load.about())
+}
+
+fn Model.cancel_load(edit self, n: Text, l: Text) -> Text {
+  at = @find_load(n, l) else return "no no-offer\n"
+  load = copy @loads[at]
+  waiting = @open_containers(n, load)
+  if waiting.is_empty() { return "no no-offer\n" }
+
+  @loads[at].timer = 0
+  var lines = load.heading()
+  for (c, _) in load.offers {
+    if waiting.has(c) {
+      lines += @store("cancelling", n, c, Entry { ..@entry(n, c), state: "recalling" })
+    } else {
+      lines += @view("ignored", n, c)
+    }
+  }
+
+  lines + @post(n, load.receiver, "CANCEL", load.about())
+}
+
+fn Model.list_loads(self, n: Text) -> Text {
+  lines = @loads.filter_map(load => {
+    open = @open_containers(n, load)
+    state = @entry(n, try open.first()).state
+    "open {load.sender} {load.name} {load.receiver} {state} {open.join(" ")}\n"
+  })
+
+  "loads {n} {lines.size}\n" + lines.join("")
 }
