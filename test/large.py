@@ -3,6 +3,7 @@
 
 Each case is large enough that work which grows with the square of the input would time out.
 """
+import itertools
 import os
 import subprocess
 import time
@@ -58,12 +59,72 @@ def many_idle_records():
         yield f"tick {A}\ncrash {A}\nrestart {A}", f"ticked {A}\ncrashed {A}\nrestarted {A}"
 
 
+def load_step(sender, name, word, node, containers, state):
+    return f"load {sender} {name} {len(containers)}" + "".join(
+        f"\n{word} {node} {c} {state}" for c in containers)
+
+
+def hand_over_loads(containers, count):
+    """Loads go back and forth, and no event pays for the ones that are finished."""
+    for c in containers:
+        yield f"add {A} {c}", f"added {A} {c} held 0"
+    for seq in range(1, count + 1):
+        giver, taker = (A, B) if seq % 2 else (B, A)
+        offer, reply, name = 2 * seq - 1, 2 * seq, f"{seq:016}"
+        about = f"load {name} " + " ".join(f"{c} {seq}" for c in containers)
+        yield f"offer-load {giver} {name} {taker} {' '.join(reversed(containers))}", (
+            load_step(giver, name, "offered", giver, containers, f"frozen {seq} {taker}")
+            + f"\nsend {offer} {giver} {taker} OFFER {about}")
+        yield f"deliver {offer}", (
+            load_step(giver, name, "received", taker, containers, f"pending {seq} {giver}"))
+        yield f"loads {taker}", (
+            f"loads {taker} 1\nopen {giver} {name} {taker} pending {' '.join(containers)}")
+        yield f"accept-load {taker} {giver} {name}", (
+            load_step(giver, name, "accepted", taker, containers, f"held {seq}")
+            + f"\nsend {reply} {taker} {giver} ACCEPTED {about}")
+        yield f"deliver {reply}", (
+            load_step(giver, name, "released", giver, containers, f"absent {seq}"))
+        yield f"tick {giver}\ncrash {giver}\nrestart {giver}\nloads {giver}", (
+            f"ticked {giver}\ncrashed {giver}\nrestarted {giver}\nloads {giver} 0")
+    yield f"accept {B} {containers[0]} 1", f"no in-load {A} {1:016}"
+
+
+def many_finished_loads():
+    return hand_over_loads(["C"], COUNT // 2)
+
+
+def many_full_loads():
+    return hand_over_loads([f"{n:016}" for n in range(100)], COUNT // 100)
+
+
+def many_open_loads():
+    """Many loads wait at once. They're offered in the reverse of their resends' order."""
+    names = [f"{n:016}" for n in range(COUNT // 2)]
+    ids = itertools.count(1)
+
+    def send(name):
+        return f"\nsend {next(ids)} {A} {B} OFFER load {name} {name} 1"
+
+    for name in reversed(names):
+        yield f"add {A} {name}", f"added {A} {name} held 0"
+        yield f"offer-load {A} {name} {B} {name}", (
+            load_step(A, name, "offered", A, [name], f"frozen 1 {B}") + send(name))
+    for message, name in enumerate(reversed(names), 1):
+        yield f"deliver {message}", load_step(A, name, "received", B, [name], f"pending 1 {A}")
+    yield f"tick {A}\ntick {A}\ntick {A}", "\n".join([f"ticked {A}"] * 3) + "".join(map(send, names))
+    yield f"crash {A}\nrestart {A}", f"crashed {A}\nrestarted {A}" + "".join(map(send, names))
+    for node, state in (A, "frozen"), (B, "pending"):
+        yield f"loads {node}", f"loads {node} {len(names)}" + "".join(
+            f"\nopen {A} {name} {B} {state} {name}" for name in names)
+
+
 def long_lines():
     size = 20_000_000
     yield "#" + " x" * size + "\n" + " " * size + "tick" + "\t" * size + A, f"ticked {A}"
 
 
-for case in [many_handovers, many_waits, many_idle_records, long_lines]:
+for case in [many_handovers, many_waits, many_idle_records, many_finished_loads, many_full_loads,
+             many_open_loads, long_lines]:
     events, answers = ("\n".join(lines) + "\n" for lines in zip(*case()))
     start = time.monotonic()
     run = subprocess.run(
