@@ -5,7 +5,7 @@ import ./loads { Load, LoadId }
 import ./messages { Draft, Incoming, Kind }
 import ./names { Container, LoadName, NodeName, Number }
 import ./nodes { LoadOutcome, Node }
-import ./records { Verdict }
+import ./records { Outcome, Record, Verdict }
 import ./rules
 
 // R19.
@@ -15,9 +15,15 @@ pub spec fn may_offer(
   target: NodeName,
   containers: [Container],
 ) -> Bool {
-  target != node.name and not node.sent_loads.has(name) and every at, container in containers {
+  target != node.name and not node.sent_loads.has(name) and are_free(node, containers)
+}
+
+// R19. None is typed twice, and R5 has no reason against any.
+pub spec fn are_free(node: Node, containers: [Container]) -> Bool {
+  every at, container in containers {
     not containers[..at].has(container)
-      and rules.may_offer(node.record(container), node.name, target)
+      and node.record(container).state is :held
+      and node.record(container).sequence < 999_999_999_999_999
   }
 }
 
@@ -86,15 +92,20 @@ pub spec fn cancels(before: Node, name: LoadName, after: Node, outcome: LoadOutc
   before.sent_loads.get(name) is some(load)
     and (every container, sequence in load.sequences {
       outcome.outcomes.get(container) is some(own)
-        and if rules.may_cancel(before.record(container), sequence) {
-          rules.cancels(before.record(container), after.record(container), own)
-        } else {
-          identical(after.record(container), before.record(container)) and own.word is :ignored
-        }
+        and recalls(before.record(container), sequence, after.record(container), own)
     })
     and changes_only(before, after, load)
     and sends(outcome.sent, load.receiver, :cancel, load)
     and keeps_loads(before, after)
+}
+
+// R21, for one container.
+pub spec fn recalls(before: Record, sequence: Number, after: Record, outcome: Outcome) -> Bool {
+  if rules.may_cancel(before, sequence) {
+    rules.cancels(before, after, outcome)
+  } else {
+    identical(after, before) and outcome.word is :ignored
+  }
 }
 
 // R22.

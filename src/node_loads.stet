@@ -26,31 +26,58 @@ pub fn Node.offer_load(
 
   if target == @name { fail Refusal.same_node }
   if @sent_loads.has(name) { fail Refusal.exists }
-  @check_offers(containers)
 
-  var sequences = Map<Container, Number>(), outcomes = Map<Container, Outcome>()
-  for container in containers.sorted() {
-    edit record = @records[container]
-    outcomes[container] = record.offer(@name, target)
-    sequences[container] = record.sequence
+  sequences = @next_sequences(containers)
+  load = Frozen.of(Load { sender: @name, name, receiver: target, sequences })
+  var outcomes = Map<Container, Outcome>()
+  for container, _ in load.sequences {
+    invariant every other: Container {
+      if load.sequences.has(other) and not _rest.has(other) {
+        outcomes.get(other) is some(own)
+          and @records.get(other) is some(record)
+          and rules.offers((old self).record(other), target, record, own)
+          and @load_waits.get(other) == name
+      } else {
+        identical(@records.get(other), (old @records).get(other))
+          and @load_waits.get(other) == (old @load_waits).get(other)
+      }
+    }
+
+    outcomes[container] = @records[container].offer(@name, target)
     @load_waits[container] = name
   }
 
-  load = Frozen.of(Load { sender: @name, name, receiver: target, sequences })
+  prove waits_on(@records, load, containers[0])
   @sent_loads[name] = load
   _ = @load_timers.put(name, 0)
   LoadOutcome { load, outcomes, sent: Draft { to: target, kind: :offer, subject: :load(load) } }
 }
 
-// R19. Every container is checked before any is frozen.
-fn Node.check_offers(self, containers: [Container]) {
+// R19. Checks every container before any is frozen, and returns the sequences to offer them under.
+fn Node.next_sequences(self, containers: [Container]) -> Map<Container, Number> {
+  claim succeeds == load_rules.are_free(self, containers)
+  claim if succeeds {
+    every container: Container {
+      if containers.has(container) {
+        result.get(container) == @record(container).sequence + 1
+      } else {
+        not result.has(container)
+      }
+    }
+  }
+
   var typed = Set<Container>()
-  for container in containers {
+  for at, container in containers {
+    invariant load_rules.are_free(self, containers[..at])
+    invariant every other: Container { typed.has(other) == containers[..at].has(other) }
+
     if not typed.add(container) { fail NamedRefusal.container(:duplicate, container) }
     @record(container).check_offer() catch refusal {
       fail NamedRefusal.container(refusal, container)
     }
   }
+
+  Map.of(containers.sorted(), container => (container, @record(container).sequence + 1))
 }
 
 // R20.
@@ -67,6 +94,16 @@ pub fn Node.decide_load(edit self, id: LoadId, verdict: Verdict) -> LoadOutcome 
 
   var outcomes = Map<Container, Outcome>()
   for container, sequence in load.sequences {
+    invariant every other: Container {
+      if load.sequences.get(other) is some(named) and not _rest.has(other) {
+        outcomes.get(other) is some(own)
+          and @records.get(other) is some(record)
+          and rules.decides((old self).record(other), named, verdict, record, own)
+      } else {
+        identical(@records.get(other), (old @records).get(other))
+      }
+    }
+
     outcomes[container] = @records[container].decide(sequence, verdict)
   }
 
@@ -89,6 +126,16 @@ pub fn Node.cancel_load(edit self, name: LoadName) -> LoadOutcome {
   load = copy @sent_loads[name]
   var outcomes = Map<Container, Outcome>()
   for container, sequence in load.sequences {
+    invariant every other: Container {
+      if load.sequences.get(other) is some(named) and not _rest.has(other) {
+        outcomes.get(other) is some(own)
+          and @records.get(other) is some(record)
+          and load_rules.recalls((old self).record(other), named, record, own)
+      } else {
+        identical(@records.get(other), (old @records).get(other))
+      }
+    }
+
     edit record = @records[container]
     outcomes[container] = if record.is_waiting_at(sequence) {
       record.cancel(sequence)
@@ -108,6 +155,21 @@ pub fn Node.receive_load(edit self, load: Frozen<Load>, from: NodeName, kind: Ki
 
   var outcomes = Map<Container, Outcome>(), reply: Kind? = none
   for container, sequence in load.sequences {
+    invariant every other: Container {
+      if load.sequences.get(other) is some(named) and not _rest.has(other) {
+        message = Incoming { from, kind, sequence: named }
+        outcomes.get(other) is some(own)
+          and rules.receives((old self).record(other), message, @record(other), own)
+          and (own.sent is none or reply is not none)
+      } else {
+        identical(@records.get(other), (old @records).get(other)) and not outcomes.has(other)
+      }
+    }
+
+    invariant reply is none
+      or any other, _ in load.sequences { outcomes.get(other)?.sent?.kind == reply }
+    invariant @name == old @name and @is_up == old @is_up and load_rules.keeps_loads(old self, self)
+
     outcome = @receive(container, Incoming { from, kind, sequence })
     if outcome.sent is some(sent) { reply = sent.kind }
     outcomes[container] = outcome
@@ -159,6 +221,13 @@ fn resend_load(records: Map<Container, Record>, load: Frozen<Load>) -> Draft {
 
 // What the first record that still waits on the load would send again.
 fn first_wait(records: Map<Container, Record>, load: Frozen<Load>) -> Outgoing? {
+  claim (result is not none) == is_awaited(records, load)
+  claim if result is some(sent) {
+    any container: Container {
+      waits_on(records, load, container) and rules.resends(records[container], sent)
+    }
+  }
+
   for container, sequence in load.sequences {
     if records.get(container) is some(record) and record.is_waiting_at(sequence) {
       return record.reminder()

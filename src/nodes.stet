@@ -158,25 +158,15 @@ pub fn Node.receive(edit self, container: Container, message: Incoming) -> Outco
 // R14 and R23.
 pub fn Node.tick(edit self) -> List<Draft> {
   claim identical(@records, old @records)
+  claim never panics
   claim every draft in result { @resends(draft) }
 
-  var resends = List<Draft>()
-  @timers.update_all((container, edit ticks) => {
-    invariant every draft in resends { resends_single(@records, draft) }
-
-    ticks = (ticks + 1) % ticks_before_resend
-    if ticks == 0 { resends.push(resend(@records, container)) }
-  })
-
-  proof same_keys_are_found((old @timers).entries(), @timers.entries())
-
+  @timers.update_all((_, edit ticks) => { ticks = (ticks + 1) % ticks_before_resend })
   @load_timers.update_all((_, edit ticks) => { ticks = (ticks + 1) % ticks_before_resend })
+  proof same_keys_are_found((old @timers).entries(), @timers.entries())
   proof same_keys_are_found((old @load_timers).entries(), @load_timers.entries())
-  for (name, ticks) in @load_timers.pairs() {
-    if ticks == 0 { resends.push(resend_load(@records, @sent_loads[name])) }
-  }
 
-  resends
+  @resend_waits(ticks => ticks == 0)
 }
 
 // R15. A down node can't tick, so its timers are as good as lost until `restart` resets them.
@@ -203,24 +193,50 @@ pub fn Node.restart(edit self) -> List<Draft> {
 
   @is_up = true
   @timers.update_all((_, edit ticks) => { ticks = 0 })
-  proof same_keys_are_found((old @timers).entries(), @timers.entries())
-  resends = @timers.iter().map((container, _) => resend(@records, container))
-  prove resends.size == @timers.entries().size
-  prove every i in 0..resends.size {
-    resends[i].subject is :single(container, _) and container == @timers.entries()[i].key
-  }
-
-  prove every container, record in @records {
-    if rules.is_waiting(record) {
-      0 <= sorted.index_of(@timers.entries(), container) < resends.size
-        and resends[sorted.index_of(@timers.entries(), container)].subject.sequence(container)
-          == record.sequence
-    }
-  }
-
   @load_timers.update_all((_, edit ticks) => { ticks = 0 })
+  proof same_keys_are_found((old @timers).entries(), @timers.entries())
   proof same_keys_are_found((old @load_timers).entries(), @load_timers.entries())
-  resends + @load_timers.iter().map((name, _) => resend_load(@records, @sent_loads[name]))
+
+  @resend_waits(_ => true)
+}
+
+// R14 and R23. The single containers come first, and then the loads.
+fn Node.resend_waits(self, is_due: fn(Ticks) -> Bool) -> List<Draft> {
+  claim every draft in result { @resends(draft) }
+  claim every timer in @timers.entries() {
+    if is_due(timer.value) { has_single(result, timer.key) }
+  }
+
+  claim every timer in @load_timers.entries() {
+    if is_due(timer.value) { has_load(result, timer.key) }
+  }
+
+  var resends = List<Draft>()
+  for timer in @timers.iter() {
+    invariant every draft in resends { @resends(draft) }
+    invariant every entry in _rest.entries() { @timers.has(entry.key) }
+    invariant every entry in @timers.entries() {
+      if is_due(entry.value) { _rest.entries().has(entry) or has_single(resends, entry.key) }
+    }
+
+    if is_due(timer.value) { resends.push(resend(@records, timer.key)) }
+  }
+
+  for timer in @load_timers.iter() {
+    invariant every draft in resends { @resends(draft) }
+    invariant every entry in _rest.entries() { @load_timers.has(entry.key) }
+    invariant every entry in @timers.entries() {
+      if is_due(entry.value) { has_single(resends, entry.key) }
+    }
+
+    invariant every entry in @load_timers.entries() {
+      if is_due(entry.value) { _rest.entries().has(entry) or has_load(resends, entry.key) }
+    }
+
+    if is_due(timer.value) { resends.push(resend_load(@records, @sent_loads[timer.key])) }
+  }
+
+  resends
 }
 
 fn resend(records: Map<Container, Record>, container: Container) -> Draft {
@@ -253,6 +269,14 @@ pub spec fn Node.resends(self, draft: Draft) -> Bool {
     :load(load) =>
       identical(@sent_loads.get(load.name), some(load)) and resends_load(@records, draft)
   }
+}
+
+spec fn has_single(drafts: [Draft], container: Container) -> Bool {
+  any draft in drafts { draft.subject is :single(named, _) and named == container }
+}
+
+spec fn has_load(drafts: [Draft], name: LoadName) -> Bool {
+  any draft in drafts { draft.subject is :load(load) and load.name == name }
 }
 
 spec fn resends_single(records: Map<Container, Record>, draft: Draft) -> Bool {
