@@ -1,11 +1,12 @@
 // The driver: it gives each event to a node or to the network, and carries messages between them.
-part custody, custody_lemmas, event_rules
+part custody, custody_lemmas, event_rules, load_lemmas, whole_loads
 
 import sorted
 import ./answers { flight_lines, is_no, load_lines, message_line, open_lines, view_line }
 import ./events { Action, Event }
 import ./load_rules
-import ./messages { Draft, Incoming, Message, Outgoing }
+import ./loads { Load, LoadId, Manifest }
+import ./messages { Draft, Incoming, Message, Outgoing, Subject }
 import ./names { Container, LoadName, NodeName, Number }
 import ./networks { Network }
 import ./nodes { LoadOutcome, Node }
@@ -54,8 +55,8 @@ pub fn Cluster.answer(edit self, event: Event) -> Text {
   proved require @is_sound()
   proved require @knows(event)
 
-  // These panic if the IDs run out, if a tick finds a timer that has no wait, and at 2^48 entries.
-  claim never panics except [Network.send, nodes.resend, sorted.SortedMap.count_one_more]
+  // These panic if the IDs run out, and at 2^48 entries.
+  claim never panics except [Network.send, sorted.SortedMap.count_one_more]
 
   // Each event is allowed, and changes the cluster, just as its rule says.
   claim is_no(result) == not (old self).allows(event)
@@ -71,6 +72,9 @@ pub fn Cluster.answer(edit self, event: Event) -> Text {
 
   // P5.
   claim @keeps_custody() by { sound_keeps_custody(self) }
+
+  // P8.
+  claim @keeps_loads_whole() by { sound_keeps_loads_whole(self) }
 
   @apply(event) catch failure {
     match failure {
@@ -200,6 +204,7 @@ fn Cluster.deliver_copy(edit self, id: Number) -> Text {
   claim if succeeds { not is_no(result) }
 
   message = @network.deliverable(id)
+  proof receiver_is_known(self, id, message)
   edit node = @nodes[message.to]
   if not node.is_up { fail Refusal.down }
 

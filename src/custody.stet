@@ -32,7 +32,7 @@ spec fn Cluster.keeps_custody(self) -> Bool {
 // P5 alone doesn't carry over from one event to the next, but this stronger rule does.
 pub spec fn Cluster.is_sound(self) -> Bool {
   opaque
-  every container: Container { @is_sound_for(container) }
+  (every container: Container { @is_sound_for(container) }) and @has_sound_loads()
 }
 
 spec fn Cluster.is_sound_for(self, container: Container) -> Bool {
@@ -90,38 +90,50 @@ spec fn Cluster.has_willing_peers(self, container: Container) -> Bool {
   }
 }
 
-// However late it arrives, a decision is the one that its sender has stored, and an OFFER or a
-// CANCEL is either decided or still awaited.
 spec fn Cluster.has_true_messages(self, container: Container) -> Bool {
   every id: Number {
     if @network.message(id) is some(message)
         and message.subject.sequence(container) is some(sequence) {
-      Message { from, to, kind, .. } = message
-      if kind is :offer | :cancel {
-        @record(to, container).decisions.has(sequence) or @awaits(from, container, to, sequence)
-      } else {
-        @record(from, container).decisions.get(sequence) is some(decision)
-          and kind == rules.announcing(decision.verdict)
-      }
+      @may_send(message.from, container, message.outgoing(sequence))
     }
   }
 }
 
-// Records and messages name only this cluster's nodes.
+// A message is between this cluster's nodes. However late it arrives, a decision is the one that
+// its sender has stored, and an OFFER or a CANCEL is live.
+spec fn Cluster.may_send(self, from: NodeName, container: Container, sent: Outgoing) -> Bool {
+  Outgoing { to, kind, sequence } = sent
+  @has_node(from)
+    and @has_node(to)
+    and if kind is :offer | :cancel {
+      @is_live(from, container, to, sequence)
+    } else {
+      @record(from, container).decisions.get(sequence) is some(decision)
+        and kind == rules.announcing(decision.verdict)
+    }
+}
+
+// The offer is either decided or still awaited.
+spec fn Cluster.is_live(
+  self,
+  from: NodeName,
+  container: Container,
+  to: NodeName,
+  sequence: Number,
+) -> Bool {
+  @record(to, container).decisions.has(sequence) or @awaits(from, container, to, sequence)
+}
+
+// Records name only this cluster's nodes.
 spec fn Cluster.has_known_peers(self, container: Container) -> Bool {
-  (every name: NodeName {
+  every name: NodeName {
     record = @record(name, container)
     (if record.state is :frozen(peer) | :recalling(peer) | :pending(peer) {
       @has_node(peer)
     } else {
       true
     }) and every _, decision in record.decisions { @has_node(decision.offered_by) }
-  })
-    and every id: Number {
-      if @network.message(id) is some(message) and message.subject.sequence(container) is not none {
-        @has_node(message.from) and @has_node(message.to)
-      }
-    }
+  }
 }
 
 spec fn same_nodes(before: Cluster, after: Cluster) -> Bool {

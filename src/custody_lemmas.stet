@@ -15,6 +15,59 @@ proof fn sound_facts(cluster: Cluster, container: Container) {
     cluster.has_known_peers(container)
 }
 
+proof fn receiver_is_known(cluster: Cluster, id: Number, message: Message) {
+  require cluster.is_sound(), identical(cluster.network.message(id), some(message))
+  claim cluster.has_node(message.to)
+
+  unfold cluster.is_sound()
+  match message.subject {
+    :single(container, _) => unfold cluster.is_sound_for(container)
+    :load(load) => {
+      unfold cluster.has_true_subjects()
+      unfold cluster.is_live_load(load)
+    }
+  }
+}
+
+// All that one container sees of a step, whether that's on it alone or on a load that has it.
+spec fn steps_for(
+  before: Cluster,
+  after: Cluster,
+  name: NodeName,
+  container: Container,
+  outcome: Outcome,
+) -> Bool {
+  after.register.has(container) == before.register.has(container)
+    and (every other: NodeName {
+      other == name or identical(after.record(other, container), before.record(other, container))
+    })
+    and every id: Number {
+      if after.network.message(id) is some(message)
+          and message.subject.sequence(container) is some(sequence) {
+        identical(before.network.message(id), some(message))
+          or (message.from == name and outcome.sent == message.outgoing(sequence))
+          or after.may_send(message.from, container, message.outgoing(sequence))
+      }
+    }
+}
+
+spec fn stays_sound(before: Cluster, after: Cluster, container: Container) -> Bool {
+  after.is_sound_for(container) and keeps_offers_live(before, after, container)
+}
+
+// No node stops waiting on an offer before it's decided.
+spec fn keeps_offers_live(before: Cluster, after: Cluster, container: Container) -> Bool {
+  every from: NodeName {
+    every to: NodeName {
+      every sequence: Number {
+        if before.is_live(from, container, to, sequence) {
+          after.is_live(from, container, to, sequence)
+        }
+      }
+    }
+  }
+}
+
 proof fn offer_is_sound(
   before: Cluster,
   name: NodeName,
@@ -32,8 +85,8 @@ proof fn offer_is_sound(
     after.record(name, container),
     outcome,
   )
-  require steps(before, after, name, container, outcome, none)
-  claim after.is_sound_for(container)
+  require steps_for(before, after, name, container, outcome)
+  claim stays_sound(before, after, container)
 
   unfold before.is_sound_for(container)
   prove before.answers_for(name, container)
@@ -46,6 +99,7 @@ proof fn offer_is_sound(
   prove after.has_one_leader(container)
   prove after.has_live_offers(container)
   prove after.has_willing_peers(container)
+  prove keeps_offers_live(before, after, container)
   prove after.has_true_messages(container)
   prove after.has_known_peers(container)
 }
@@ -59,8 +113,8 @@ proof fn cancel_is_sound(
 ) {
   require before.is_sound_for(container), same_nodes(before, after)
   require rules.cancels(before.record(name, container), after.record(name, container), outcome)
-  require steps(before, after, name, container, outcome, none)
-  claim after.is_sound_for(container)
+  require steps_for(before, after, name, container, outcome)
+  claim stays_sound(before, after, container)
 
   unfold before.is_sound_for(container)
   prove every other: NodeName {
@@ -71,6 +125,7 @@ proof fn cancel_is_sound(
   prove after.has_one_leader(container)
   prove after.has_live_offers(container)
   prove after.has_willing_peers(container)
+  prove keeps_offers_live(before, after, container)
   prove after.has_true_messages(container)
   prove after.has_known_peers(container)
 }
@@ -93,8 +148,8 @@ proof fn decide_is_sound(
     outcome,
   )
   require rules.may_decide(before.record(name, container), sequence, verdict)
-  require steps(before, after, name, container, outcome, none)
-  claim after.is_sound_for(container)
+  require steps_for(before, after, name, container, outcome)
+  claim stays_sound(before, after, container)
 
   unfold before.is_sound_for(container)
   prove outcome.sent is some(sent) and before.has_node(sent.to)
@@ -119,6 +174,7 @@ proof fn decide_is_sound(
   prove after.has_one_leader(container)
   prove after.has_live_offers(container)
   prove after.has_willing_peers(container)
+  prove keeps_offers_live(before, after, container)
   prove after.has_true_messages(container)
   prove after.has_known_peers(container)
 }
@@ -130,7 +186,6 @@ proof fn delivery_is_sound(
   container: Container,
   sequence: Number,
   outcome: Outcome,
-  removed: Number?,
   after: Cluster,
 ) {
   require before.is_sound_for(container),
@@ -143,9 +198,9 @@ proof fn delivery_is_sound(
     after.record(message.to, container),
     outcome,
   )
-  require steps(before, after, message.to, container, outcome, removed)
+  require steps_for(before, after, message.to, container, outcome)
 
-  claim after.is_sound_for(container)
+  claim stays_sound(before, after, container)
 
   unfold before.is_sound_for(container)
 
@@ -170,6 +225,7 @@ proof fn delivery_is_sound(
   prove after.has_one_leader(container)
   prove after.has_live_offers(container)
   prove after.has_willing_peers(container)
+  prove keeps_offers_live(before, after, container)
   prove after.has_true_messages(container)
   prove after.has_known_peers(container)
 }
@@ -179,12 +235,13 @@ proof fn add_is_sound(before: Cluster, name: NodeName, container: Container, aft
     same_nodes(before, after),
     not before.register.has(container)
   require adds(before, name, container, after)
-  claim after.is_sound_for(container)
+  claim stays_sound(before, after, container)
 
   prove after.answers_for(name, container)
   prove after.has_one_leader(container)
   prove after.has_live_offers(container)
   prove after.has_willing_peers(container)
+  prove keeps_offers_live(before, after, container)
   prove after.has_true_messages(container)
 }
 
@@ -201,19 +258,16 @@ proof fn rest_is_sound(before: Cluster, container: Container, after: Cluster) {
     if after.network.message(id) is some(message)
         and message.subject.sequence(container) is some(sequence) {
       identical(before.network.message(id), some(message))
-        or rules.resends(before.record(message.from, container), Outgoing {
-          to: message.to,
-          kind: message.kind,
-          sequence,
-        })
+        or before.may_send(message.from, container, message.outgoing(sequence))
     }
   }
 
-  claim after.is_sound_for(container)
+  claim stays_sound(before, after, container)
 
   prove after.has_one_leader(container)
   prove after.has_live_offers(container)
   prove after.has_willing_peers(container)
+  prove keeps_offers_live(before, after, container)
   prove after.has_true_messages(container)
 }
 
@@ -222,15 +276,19 @@ proof fn event_is_sound(before: Cluster, event: Event, after: Cluster) {
   require before.allows(event), follows(before, event, after)
   claim after.is_sound()
 
-  prove every container: Container { after.is_sound_for(container) } by {
+  prove every container: Container { stays_sound(before, after, container) } by {
     event_is_sound_for(before, event, container, after)
   }
+
+  loads_stay_sound(before, event, after)
 }
 
 proof fn event_is_sound_for(before: Cluster, event: Event, container: Container, after: Cluster) {
-  require before.is_sound_for(container), same_nodes(before, after), before.knows(event)
+  require before.is_sound(), same_nodes(before, after), before.knows(event)
   require before.allows(event), follows(before, event, after)
-  claim after.is_sound_for(container)
+  claim stays_sound(before, after, container)
+
+  prove before.is_sound_for(container) and before.has_sound_loads()
 
   if event is :at_node(name, :add(added)) and added == container {
     add_is_sound(before, name, container, after)
@@ -242,7 +300,7 @@ proof fn event_is_sound_for(before: Cluster, event: Event, container: Container,
         after.record(name, container),
         outcome,
       ) and steps(before, after, name, container, outcome, none) {
-        after.is_sound_for(container)
+        stays_sound(before, after, container)
       }
     } by {
       offer_is_sound(before, name, container, target, outcome, after)
@@ -256,7 +314,7 @@ proof fn event_is_sound_for(before: Cluster, event: Event, container: Container,
         after.record(name, container),
         outcome,
       ) and steps(before, after, name, container, outcome, none) {
-        after.is_sound_for(container)
+        stays_sound(before, after, container)
       }
     } by {
       decide_is_sound(before, name, container, sequence, verdict, outcome, after)
@@ -265,14 +323,15 @@ proof fn event_is_sound_for(before: Cluster, event: Event, container: Container,
     prove every outcome: Outcome {
       if rules.cancels(before.record(name, container), after.record(name, container), outcome)
           and steps(before, after, name, container, outcome, none) {
-        after.is_sound_for(container)
+        stays_sound(before, after, container)
       }
     } by {
       cancel_is_sound(before, name, container, outcome, after)
     }
   } else if event is :deliver(id) | :deliver_copy(id)
       and before.network.message(id) is some(message)
-      and message.subject.sequence(container) is some(sequence) {
+      and message.subject is :single(named, sequence)
+      and named == container {
     removed: Number? = if event is :deliver(_) { id } else { none }
     prove every outcome: Outcome {
       if rules.receives(
@@ -281,11 +340,68 @@ proof fn event_is_sound_for(before: Cluster, event: Event, container: Container,
         after.record(message.to, container),
         outcome,
       ) and steps(before, after, message.to, container, outcome, removed) {
-        after.is_sound_for(container)
+        stays_sound(before, after, container)
       }
     } by {
-      delivery_is_sound(before, id, message, container, sequence, outcome, removed, after)
+      delivery_is_sound(before, id, message, container, sequence, outcome, after)
     }
+  } else if event is :at_node(name, :offer_load(load_name, target, containers)) {
+    prove every outcome: LoadOutcome {
+      if steps_load(before, after, name, outcome, none)
+          and load_rules.offers(
+            before.nodes[name],
+            load_name,
+            target,
+            containers,
+            after.nodes[name],
+            outcome,
+          ) {
+        stays_sound(before, after, container)
+      }
+    } by {
+      offer_load_is_sound(before, name, load_name, target, containers, outcome, container, after)
+    }
+  } else if event is :at_node(name, :decide_load(id, verdict)) {
+    prove every outcome: LoadOutcome {
+      if steps_load(before, after, name, outcome, none)
+          and load_rules.decides(before.nodes[name], id, verdict, after.nodes[name], outcome) {
+        stays_sound(before, after, container)
+      }
+    } by {
+      decide_load_is_sound(before, name, id, verdict, outcome, container, after)
+    }
+  } else if event is :at_node(name, :cancel_load(load_name)) {
+    prove every outcome: LoadOutcome {
+      if steps_load(before, after, name, outcome, none)
+          and load_rules.cancels(before.nodes[name], load_name, after.nodes[name], outcome) {
+        stays_sound(before, after, container)
+      }
+    } by {
+      cancel_load_is_sound(before, name, load_name, outcome, container, after)
+    }
+  } else if event is :deliver(id) | :deliver_copy(id)
+      and before.network.message(id) is some(message)
+      and message.subject is :load(load) {
+    removed: Number? = if event is :deliver(_) { id } else { none }
+    prove before.has_true_subject(message) by { unfold before.has_true_subjects() }
+    load_stays_in_step(before, event, after, load)
+    prove every outcome: LoadOutcome {
+      if steps_load(before, after, message.to, outcome, removed)
+          and load_rules.receives(
+            before.nodes[message.to],
+            load,
+            message.from,
+            message.kind,
+            after.nodes[message.to],
+            outcome,
+          ) {
+        stays_sound(before, after, container)
+      }
+    } by {
+      load_delivery_is_sound(before, id, message, load, outcome, removed, container, after)
+    }
+  } else if event is :at_node(name, :tick) | :restart(name) {
+    resends_are_sound(before, name, container, after)
   } else {
     rest_is_sound(before, container, after)
   }

@@ -113,6 +113,7 @@ spec fn follows_action(before: Cluster, name: NodeName, action: Action, after: C
 spec fn adds(before: Cluster, name: NodeName, container: Container, after: Cluster) -> Bool {
   rules.starts_as(after.record(name, container), :held)
     and keeps_other_records(before, after, name, container)
+    and keeps_loads(before, after)
     and carries(before, after, none, none)
     and every other: Container {
       after.register.has(other) == (other == container or before.register.has(other))
@@ -156,6 +157,7 @@ spec fn steps(
   removed: Number?,
 ) -> Bool {
   keeps_other_records(before, after, name, container)
+    and keeps_loads(before, after)
     and identical(after.register, before.register)
     and carries(
       before,
@@ -197,9 +199,20 @@ spec fn keeps_other_records(
 
 // P6, for a crash or a restart.
 spec fn keeps_records(before: Cluster, after: Cluster) -> Bool {
-  identical(after.register, before.register) and every name: NodeName {
-    every container: Container {
-      identical(after.record(name, container), before.record(name, container))
+  identical(after.register, before.register)
+    and keeps_loads(before, after)
+    and every name: NodeName {
+      every container: Container {
+        identical(after.record(name, container), before.record(name, container))
+      }
+    }
+}
+
+// R18.
+spec fn keeps_loads(before: Cluster, after: Cluster) -> Bool {
+  every name: NodeName {
+    if before.nodes.get(name) is some(was) {
+      after.nodes.get(name) is some(now) and load_rules.keeps_loads(was, now)
     }
   }
 }

@@ -37,7 +37,11 @@ pub spec fn Subject.sequence(self, container: Container) -> Number? {
 
 pub spec fn Message.draft(self) -> Draft { Draft { to: @to, kind: @kind, subject: @subject } }
 
-// The message as its receiver's record of one container gets it.
+// The message as its sender's record of one container sent it, and as its receiver's gets it.
+pub spec fn Message.outgoing(self, sequence: Number) -> Outgoing {
+  Outgoing { to: @to, kind: @kind, sequence }
+}
+
 pub spec fn Message.incoming(self, sequence: Number) -> Incoming {
   Incoming { from: @from, kind: @kind, sequence }
 }

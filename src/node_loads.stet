@@ -190,9 +190,18 @@ pub fn Node.receive_load(edit self, load: Frozen<Load>, from: NodeName, kind: Ki
 
 // R25.
 pub fn Node.open_loads(self) -> List<OpenLoad> {
-  waiting = @load_timers.iter().map((name, _) => @sent_loads[name])
-  pending = @pending_loads.map(id => @arrivals.loads[id])
-  (waiting + pending).sorted_by(load => load.id()).map(load => @open_part(load))
+  claim never panics
+
+  var open_loads = List<OpenLoad>()
+  for timer in @load_timers.iter() {
+    invariant every entry in _rest.entries() { @load_timers.has(entry.key) }
+
+    open_loads.push(@open_part(@sent_loads[timer.key]))
+  }
+
+  for id in @pending_loads { open_loads.push(@open_part(@arrivals.loads[id])) }
+  open_loads.sort_by(open => open.load.id())
+  open_loads
 }
 
 fn Node.open_part(self, load: Frozen<Load>) -> OpenLoad {
@@ -256,5 +265,29 @@ spec fn resends_load(records: Map<Container, Record>, draft: Draft) -> Bool {
   draft.subject is :load(load) and any container, sequence in load.sequences {
     records.get(container) is some(record)
       and rules.resends(record, Outgoing { to: draft.to, kind: draft.kind, sequence })
+  }
+}
+
+pub proof fn wait_has_one_load(
+  node: Node,
+  one: LoadName,
+  other: LoadName,
+  container: Container,
+  sequence: Number,
+) {
+  require rules.may_cancel(node.record(container), sequence)
+  require node.sent_loads.get(one) is some(load) and load.sequences.get(container) == sequence
+  require node.sent_loads.get(other) is some(load) and load.sequences.get(container) == sequence
+  claim one == other
+
+  prove node.load_waits.get(container) == one
+  prove node.load_waits.get(container) == other
+}
+
+pub proof fn next_offer_is_in_no_load(node: Node, container: Container) {
+  claim every sequence: Number {
+    if sequence > node.record(container).sequence {
+      not load_rules.has_sent(node, container, sequence)
+    }
   }
 }

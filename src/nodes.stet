@@ -53,6 +53,7 @@ pub type Node {
         }
     }
   }
+  claim every id in @pending_loads { @arrivals.loads.has(id) }
   // P4, for all that a node does: it forgets no sequence and no decision, even once it's released.
   claim every method {
     @name == old @name and every container: Container {
@@ -266,8 +267,9 @@ pub spec fn Node.resends(self, draft: Draft) -> Bool {
   match draft.subject {
     :single(container, sequence) =>
       resends_single(@records, draft) and not load_rules.has_sent(self, container, sequence)
-    :load(load) =>
-      identical(@sent_loads.get(load.name), some(load)) and resends_load(@records, draft)
+    :load(load) => identical(@sent_loads.get(load.name), some(load))
+      and draft.to == load.receiver
+      and resends_load(@records, draft)
   }
 }
 

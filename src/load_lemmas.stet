@@ -1,0 +1,626 @@
+// The proof that every event keeps each load whole.
+part of clusters
+
+// An event that can move offers on to a later stage: where it happens, which offers, and how far.
+spec data Push { name: NodeName, subject: Subject, to: Stage }
+
+spec fn Cluster.push_of(self, event: Event) -> Push? {
+  match event {
+    :at_node(name, :decide(container, sequence, verdict)) => Push {
+      name,
+      subject: :single(container, sequence),
+      to: :decided(verdict),
+    }
+    :at_node(name, :decide_load(id, verdict)) => Push {
+      name,
+      subject: :load(try @arrival(name, id)),
+      to: :decided(verdict),
+    }
+    :deliver(id) | :deliver_copy(id) => {
+      Message { to, kind, subject, .. } = try @network.message(id)
+      match kind {
+        :offer => Push { name: to, subject, to: :pending }
+        :cancel => Push { name: to, subject, to: :decided(:refuse) }
+        :accepted | :refused => none
+      }
+    }
+    else => none
+  }
+}
+
+// Whether the event moves this offer on, which it can only do until it's decided.
+spec fn Cluster.pushes(
+  self,
+  event: Event,
+  name: NodeName,
+  container: Container,
+  sequence: Number,
+) -> Bool {
+  @push_of(event) is some(push)
+    and push.name == name
+    and push.subject.sequence(container) == sequence
+    and not @record(name, container).decisions.has(sequence)
+}
+
+// An undecided OFFER or CANCEL is never ignored as stale, so it can't take in only part of a load.
+proof fn undecided_offer_is_heard(
+  cluster: Cluster,
+  from: NodeName,
+  container: Container,
+  to: NodeName,
+  sequence: Number,
+) {
+  spec record = cluster.record(to, container)
+
+  require cluster.is_sound_for(container), cluster.is_live(from, container, to, sequence)
+  require not record.decisions.has(sequence)
+
+  claim cluster.awaits(from, container, to, sequence) and cluster.answers_for(from, container)
+  claim (record.sequence < sequence and (record.state is :absent or rules.is_waiting(record)))
+    or (record.sequence == sequence and record.state == :pending(from))
+
+  unfold cluster.is_sound_for(container)
+}
+
+proof fn event_moves_stage(
+  before: Cluster,
+  event: Event,
+  after: Cluster,
+  name: NodeName,
+  container: Container,
+  sequence: Number,
+) {
+  spec was = stage(before.record(name, container), sequence)
+  spec now = stage(after.record(name, container), sequence)
+
+  require before.is_sound_for(container), before.allows(event), follows(before, event, after)
+
+  claim if before.pushes(event, name, container, sequence) {
+    before.push_of(event)?.to == now
+  } else {
+    now == was
+  }
+
+  if event is :deliver(id) | :deliver_copy(id) and before.network.message(id) is some(message) {
+    removed: Number? = if event is :deliver(_) { id } else { none }
+    delivery_reaches_record(before, id, message, removed, after, name, container)
+    if before.pushes(event, name, container, sequence) {
+      prove before.is_live(message.from, container, name, sequence) by {
+        unfold before.is_sound_for(container)
+      }
+
+      undecided_offer_is_heard(before, message.from, container, name, sequence)
+    }
+  } else if event is :at_node(actor, action) {
+    action_moves_stage(before, actor, action, after, name, container, sequence)
+  }
+}
+
+proof fn action_moves_stage(
+  before: Cluster,
+  actor: NodeName,
+  action: Action,
+  after: Cluster,
+  name: NodeName,
+  container: Container,
+  sequence: Number,
+) {
+  spec event = Event.at_node(actor, action)
+  spec was = stage(before.record(name, container), sequence)
+  spec now = stage(after.record(name, container), sequence)
+
+  require before.has_custodian(container),
+    before.allows_action(actor, action),
+    follows_action(before, actor, action, after)
+
+  claim if before.pushes(event, name, container, sequence) {
+    before.push_of(event)?.to == now
+  } else {
+    now == was
+  }
+
+  cases action
+  if actor != name {
+    prove identical(after.record(name, container), before.record(name, container))
+  } else if action is :offer_load(_, _, containers) {
+    cases containers.has(container)
+  } else if action is :decide_load(id, _) {
+    cases before.nodes[name].arrivals.loads[id].sequences.has(container)
+  } else if action is :cancel_load(load_name) {
+    cases before.nodes[name].sent_loads[load_name].sequences.has(container)
+  }
+}
+
+// A record can't tell whether a message was about its container alone, or about a load.
+proof fn delivery_reaches_record(
+  before: Cluster,
+  id: Number,
+  message: Message,
+  removed: Number?,
+  after: Cluster,
+  name: NodeName,
+  container: Container,
+) {
+  spec was = before.record(name, container)
+  spec now = after.record(name, container)
+
+  require identical(before.network.message(id), some(message)), delivers(before, id, after, removed)
+
+  claim if message.to == name and message.subject.sequence(container) is some(sequence) {
+    any own: Outcome { rules.receives(was, message.incoming(sequence), now, own) }
+  } else {
+    identical(now, was)
+  }
+
+  if message.to == name
+      and message.subject is :load(load)
+      and load.sequences.get(container) is some(sequence) {
+    prove every outcome: LoadOutcome {
+      if steps_load(before, after, name, outcome, removed)
+          and load_rules.receives(
+            before.nodes[name],
+            load,
+            message.from,
+            message.kind,
+            after.nodes[name],
+            outcome,
+          ) {
+        any own: Outcome { rules.receives(was, message.incoming(sequence), now, own) }
+      }
+    } by {
+      prove outcome.outcomes.has(container)
+      prove rules.receives(was, message.incoming(sequence), now, outcome.outcomes[container])
+    }
+  }
+}
+
+// Two loads can't share an offer that's undecided, since only one node can be waiting on it.
+proof fn loads_are_apart(
+  cluster: Cluster,
+  one: Frozen<Load>,
+  other: Frozen<Load>,
+  container: Container,
+  sequence: Number,
+) {
+  require cluster.is_sound_for(container), cluster.has_sound_loads()
+  require cluster.was_offered(one), cluster.was_offered(other), one.receiver == other.receiver
+  require one.sequences.get(container) == sequence, other.sequences.get(container) == sequence
+  require not cluster.record(one.receiver, container).decisions.has(sequence)
+  claim identical(one, other)
+
+  unfold cluster.is_live_load(one)
+  unfold cluster.is_live_load(other)
+  undecided_offer_is_heard(cluster, one.sender, container, one.receiver, sequence)
+  undecided_offer_is_heard(cluster, other.sender, container, one.receiver, sequence)
+  prove one.sender == other.sender by { unfold cluster.is_sound_for(container) }
+  nodes.wait_has_one_load(cluster.nodes[one.sender], one.name, other.name, container, sequence)
+}
+
+// An event that moves one of a load's offers on is about the whole load.
+proof fn push_is_whole(
+  cluster: Cluster,
+  event: Event,
+  load: Frozen<Load>,
+  container: Container,
+  sequence: Number,
+) {
+  require cluster.is_sound_for(container), cluster.has_sound_loads(), cluster.allows(event)
+  require cluster.was_offered(load), load.sequences.get(container) == sequence
+  require cluster.pushes(event, load.receiver, container, sequence)
+  claim cluster.push_of(event)?.subject is some(:load(named)) and identical(named, load)
+
+  unfold cluster.has_true_arrivals()
+  unfold cluster.has_true_subjects()
+  if cluster.push_of(event)?.subject is some(:load(named)) {
+    loads_are_apart(cluster, load, named, container, sequence)
+  } else if event is :deliver(id) | :deliver_copy(id)
+      and cluster.network.message(id) is some(message) {
+    // A single OFFER or CANCEL would have to come from the load's sender, which sends none.
+    unfold cluster.is_live_load(load)
+    unfold cluster.is_sound_for(container)
+    undecided_offer_is_heard(cluster, load.sender, container, load.receiver, sequence)
+    undecided_offer_is_heard(cluster, message.from, container, load.receiver, sequence)
+    prove message.from == load.sender
+  } else {
+    // A single decision is refused, since the receiver knows the load.
+    unfold cluster.is_in_step(load)
+    prove identical(cluster.arrival(load.receiver, load.id()), some(load))
+  }
+}
+
+proof fn load_stays_in_step(before: Cluster, event: Event, after: Cluster, load: Frozen<Load>) {
+  require before.is_sound(),
+    same_nodes(before, after),
+    before.allows(event),
+    follows(before, event, after)
+  require before.was_offered(load)
+  claim after.is_in_step(load)
+
+  unfold before.is_sound()
+  unfold before.is_in_step(load)
+  unfold after.is_in_step(load)
+  loads_are_kept(before, event, after)
+  prove every container, sequence in load.sequences {
+    now = stage(after.record(load.receiver, container), sequence)
+    if before.pushes(event, load.receiver, container, sequence) {
+      before.push_of(event)?.to == now
+    } else {
+      now == stage(before.record(load.receiver, container), sequence)
+    }
+  } by {
+    event_moves_stage(before, event, after, load.receiver, container, sequence)
+  }
+
+  prove every container, sequence in load.sequences {
+    if before.pushes(event, load.receiver, container, sequence) {
+      before.push_of(event)?.subject is some(:load(named)) and identical(named, load)
+    }
+  } by {
+    push_is_whole(before, event, load, container, sequence)
+  }
+}
+
+// No load is forgotten. One is only added by its offer, or where its OFFER or CANCEL arrives.
+proof fn loads_are_kept(before: Cluster, event: Event, after: Cluster) {
+  require same_nodes(before, after), before.allows(event), follows(before, event, after)
+  claim every load: Frozen<Load> {
+    if before.was_offered(load) {
+      after.was_offered(load)
+    } else {
+      not after.was_offered(load) or event is :at_node(_, :offer_load(_, _, _))
+    }
+  }
+
+  claim every name: NodeName {
+    every id: LoadId {
+      if before.arrival(name, id) is none
+          and before.push_of(event) is some(push)
+          and push.name == name
+          and push.subject is :load(load)
+          and load.id() == id {
+        identical(after.arrival(name, id), some(load))
+      } else {
+        identical(after.arrival(name, id), before.arrival(name, id))
+      }
+    }
+  }
+
+  if event is :at_node(_, action) { cases action } else { cases event }
+}
+
+// A holder has the highest sequence, so a new load's offers are new to every node and message.
+proof fn new_load_is_sound(before: Cluster, event: Event, after: Cluster, load: Frozen<Load>) {
+  require before.is_sound(),
+    same_nodes(before, after),
+    before.knows(event),
+    before.allows(event),
+    follows(before, event, after)
+  require after.was_offered(load), not before.was_offered(load)
+  claim after.is_in_step(load), after.is_live_load(load)
+  claim every container, sequence in load.sequences {
+    every to: NodeName { not before.is_live(load.sender, container, to, sequence) }
+  }
+
+  loads_are_kept(before, event, after)
+  unfold before.is_sound()
+  prove event is :at_node(name, :offer_load(_, target, _))
+    and name == load.sender
+    and target == load.receiver
+    and name != target
+  prove every container, sequence in load.sequences {
+    before.record(load.sender, container).state is :held
+      and before.record(load.sender, container).sequence < sequence
+      and after.awaits(load.sender, container, load.receiver, sequence)
+      and identical(after.record(load.receiver, container), before.record(load.receiver, container))
+  }
+
+  prove every container, sequence in load.sequences {
+    every to: NodeName { before.record(to, container).sequence < sequence }
+  } by {
+    sound_facts(before, container)
+    prove before.answers_for(load.sender, container)
+  }
+}
+
+proof fn arrivals_stay_true(before: Cluster, event: Event, after: Cluster) {
+  require before.has_sound_loads(),
+    same_nodes(before, after),
+    before.allows(event),
+    follows(before, event, after)
+  claim after.has_true_arrivals()
+
+  loads_are_kept(before, event, after)
+  unfold before.has_true_arrivals()
+  unfold before.has_true_subjects()
+}
+
+proof fn subject_stays_true(
+  before: Cluster,
+  event: Event,
+  after: Cluster,
+  id: Number,
+  message: Message,
+) {
+  require before.is_sound(),
+    same_nodes(before, after),
+    before.knows(event),
+    before.allows(event),
+    follows(before, event, after)
+  require identical(after.network.message(id), some(message))
+  claim after.has_true_subject(message)
+
+  unfold before.is_sound()
+  unfold before.has_true_arrivals()
+  unfold before.has_true_subjects()
+  loads_are_kept(before, event, after)
+  if identical(before.network.message(id), some(message)) {
+    prove before.has_true_subject(message)
+    if message.subject is :single(container, sequence) and message.kind is :offer | :cancel {
+      prove before.is_live(message.from, container, message.to, sequence) by {
+        unfold before.is_sound_for(container)
+      }
+
+      prove every _, load in after.nodes[message.from].sent_loads {
+        load.sequences.get(container) != sequence
+      } by {
+        prove after.was_offered(load)
+        if not before.was_offered(load) { new_load_is_sound(before, event, after, load) }
+      }
+    }
+  } else if event is :at_node(name, :tick) | :restart(name) {
+    prove message.from == name and before.nodes[name].resends(message.draft())
+  } else if event is :at_node(name, action) {
+    sent_subject_is_true(before, name, action, after, id, message)
+  } else {
+    cases event
+  }
+}
+
+proof fn sent_subject_is_true(
+  before: Cluster,
+  name: NodeName,
+  action: Action,
+  after: Cluster,
+  id: Number,
+  message: Message,
+) {
+  require before.has_true_arrivals(),
+    action is not :tick,
+    before.allows_action(name, action),
+    follows_action(before, name, action, after)
+  require every load: Frozen<Load> {
+    if before.was_offered(load) { after.was_offered(load) }
+  }
+
+  require identical(after.network.message(id), some(message)),
+    not identical(before.network.message(id), some(message))
+  claim after.has_true_subject(message)
+
+  prove message.from == name
+
+  cases action
+  if action is :offer(container, _) {
+    nodes.next_offer_is_in_no_load(before.nodes[name], container)
+    prove message.subject is :single(named, sequence)
+      and named == container
+      and sequence > before.record(name, container).sequence
+  } else if action is :decide_load(load_id, _) {
+    unfold before.has_true_arrivals()
+    prove before.arrival(name, load_id) is some(load)
+      and before.was_offered(load)
+      and identical(message.subject, :load(load))
+  } else if action is :cancel_load(load_name) {
+    prove before.was_offered(before.nodes[name].sent_loads[load_name])
+  }
+}
+
+proof fn loads_stay_sound(before: Cluster, event: Event, after: Cluster) {
+  require before.is_sound(),
+    same_nodes(before, after),
+    before.knows(event),
+    before.allows(event),
+    follows(before, event, after)
+  require every container: Container { keeps_offers_live(before, after, container) }
+  claim after.has_sound_loads()
+
+  unfold before.is_sound()
+  prove every load: Frozen<Load> {
+    if after.was_offered(load) { after.is_in_step(load) and after.is_live_load(load) }
+  } by {
+    if before.was_offered(load) {
+      load_stays_in_step(before, event, after, load)
+      unfold before.is_live_load(load)
+    } else {
+      new_load_is_sound(before, event, after, load)
+    }
+  }
+
+  arrivals_stay_true(before, event, after)
+  prove every id: Number {
+    if after.network.message(id) is some(message) { after.has_true_subject(message) }
+  } by {
+    if after.network.message(id) is some(message) {
+      subject_stays_true(before, event, after, id, message)
+    }
+  }
+}
+
+proof fn sound_keeps_loads_whole(cluster: Cluster) {
+  require cluster.is_sound()
+  claim cluster.keeps_loads_whole()
+
+  unfold cluster.is_sound()
+  prove every _, node in cluster.nodes {
+    every _, load in node.sent_loads { cluster.was_offered(load) and cluster.is_in_step(load) }
+  }
+}
+
+// The rest show that a step on a load is, for each of its containers, a step that's sound.
+
+proof fn offer_load_is_sound(
+  before: Cluster,
+  name: NodeName,
+  load_name: LoadName,
+  target: NodeName,
+  containers: Manifest,
+  outcome: LoadOutcome,
+  container: Container,
+  after: Cluster,
+) {
+  require before.is_sound_for(container), same_nodes(before, after), before.has_node(target)
+  require steps_load(before, after, name, outcome, none)
+  require load_rules.may_offer(before.nodes[name], load_name, target, containers)
+  require load_rules.offers(
+    before.nodes[name],
+    load_name,
+    target,
+    containers,
+    after.nodes[name],
+    outcome,
+  )
+  claim stays_sound(before, after, container)
+
+  if containers.has(container) and outcome.outcomes.get(container) is some(own) {
+    offer_is_sound(before, name, container, target, own, after)
+  } else {
+    rest_is_sound(before, container, after)
+  }
+}
+
+proof fn decide_load_is_sound(
+  before: Cluster,
+  name: NodeName,
+  id: LoadId,
+  verdict: Verdict,
+  outcome: LoadOutcome,
+  container: Container,
+  after: Cluster,
+) {
+  require before.is_sound_for(container), before.has_true_arrivals(), same_nodes(before, after)
+  require steps_load(before, after, name, outcome, none)
+  require load_rules.may_decide(before.nodes[name], id, verdict)
+  require load_rules.decides(before.nodes[name], id, verdict, after.nodes[name], outcome)
+  claim stays_sound(before, after, container)
+
+  if before.arrival(name, id) is some(load)
+      and load.sequences.get(container) is some(sequence)
+      and outcome.outcomes.get(container) is some(own) {
+    prove before.has_node(load.sender) by { unfold before.has_true_arrivals() }
+    prove after.may_send(name, container, Outgoing {
+      to: load.sender,
+      kind: rules.announcing(verdict),
+      sequence,
+    })
+
+    decide_is_sound(before, name, container, sequence, verdict, own, after)
+  } else {
+    rest_is_sound(before, container, after)
+  }
+}
+
+proof fn cancel_load_is_sound(
+  before: Cluster,
+  name: NodeName,
+  load_name: LoadName,
+  outcome: LoadOutcome,
+  container: Container,
+  after: Cluster,
+) {
+  require before.is_sound_for(container), before.has_sound_loads(), same_nodes(before, after)
+  require steps_load(before, after, name, outcome, none)
+  require load_rules.cancels(before.nodes[name], load_name, after.nodes[name], outcome)
+  claim stays_sound(before, after, container)
+
+  load = before.nodes[name].sent_loads[load_name]
+  prove before.was_offered(load)
+  unfold before.is_live_load(load)
+  if load.sequences.get(container) is some(sequence)
+      and rules.may_cancel(before.record(name, container), sequence)
+      and outcome.outcomes.get(container) is some(own) {
+    cancel_is_sound(before, name, container, own, after)
+  } else {
+    rest_is_sound(before, container, after)
+  }
+}
+
+proof fn load_delivery_is_sound(
+  before: Cluster,
+  id: Number,
+  message: Message,
+  load: Frozen<Load>,
+  outcome: LoadOutcome,
+  removed: Number?,
+  container: Container,
+  after: Cluster,
+) {
+  spec name = message.to
+
+  require before.is_sound_for(container),
+    same_nodes(before, after),
+    before.has_true_subject(message)
+  require identical(before.network.message(id), some(message)),
+    identical(message.subject, :load(load))
+  require steps_load(before, after, name, outcome, removed)
+  require load_rules.receives(
+    before.nodes[name],
+    load,
+    message.from,
+    message.kind,
+    after.nodes[name],
+    outcome,
+  )
+  require after.is_in_step(load)
+
+  claim stays_sound(before, after, container)
+
+  if load.sequences.get(container) is some(sequence)
+      and outcome.outcomes.get(container) is some(own) {
+    // The reply is one container's decision, and the others are in step with that one.
+    if outcome.sent is some(reply) {
+      prove name == load.receiver and any other, other_sequence in load.sequences {
+        stage(after.record(name, other), other_sequence) is :decided(verdict)
+          and reply.kind == rules.announcing(verdict)
+      }
+
+      prove after.may_send(name, container, Outgoing {
+        to: reply.to,
+        kind: reply.kind,
+        sequence,
+      }) by {
+        unfold after.is_in_step(load)
+      }
+    }
+
+    delivery_is_sound(before, id, message, container, sequence, own, after)
+  } else {
+    rest_is_sound(before, container, after)
+  }
+}
+
+proof fn resends_are_sound(before: Cluster, name: NodeName, container: Container, after: Cluster) {
+  require before.is_sound_for(container), before.has_sound_loads(), same_nodes(before, after)
+  require keeps_records(before, after), only_resends(before, after, name)
+  claim stays_sound(before, after, container)
+
+  prove every id: Number {
+    if after.network.message(id) is some(message)
+        and message.subject.sequence(container) is some(sequence) {
+      identical(before.network.message(id), some(message))
+        or before.may_send(message.from, container, message.outgoing(sequence))
+    }
+  } by {
+    if after.network.message(id) is some(message)
+        and not identical(before.network.message(id), some(message)) {
+      if message.subject is :load(load) {
+        prove before.was_offered(load)
+          and message.to == load.receiver
+          and message.from == load.sender
+        unfold before.is_live_load(load)
+      } else {
+        unfold before.is_sound_for(container)
+      }
+    }
+  }
+
+  rest_is_sound(before, container, after)
+}
