@@ -107,3 +107,15 @@ test "cancelling a load restarts its timer, and recalls only what still waits on
   expect node.record("A").state == :pending("shed")
   expect_third_tick(edit node, [Draft { ..offer, kind: :cancel }])
 }
+
+test "a container at the sequence limit is named, and stops its whole load" {
+  var node = Node("ramp")
+  node.add("A")
+  _ = node.receive("B", Incoming { from: "cold", kind: :offer, sequence: 999_999_999_999_999 })
+  _ = node.decide("B", 999_999_999_999_999, :accept)
+  expect node.offer_load("T1", "shed", ["A", "B"]) fails NamedRefusal.container(:exhausted, "B")
+  expect node.record("A").state == :held
+
+  // No history through the driver is long enough to print this reason.
+  expect NamedRefusal.container(:exhausted, "B").reason() == "exhausted B"
+}
