@@ -19,12 +19,11 @@ proof fn receiver_is_known(cluster: Cluster, id: Number, message: Message) {
   require cluster.is_sound(), identical(cluster.network.message(id), some(message))
   claim cluster.has_node(message.to)
 
-  unfold cluster.is_sound()
   match message.subject {
     :single(container, _) => unfold cluster.is_sound_for(container)
     :load(load) => {
-      unfold cluster.has_true_subjects()
-      unfold cluster.is_live_load(load)
+      // A load's message goes between its sender and its receiver, and both are known.
+      prove cluster.was_offered(load) and cluster.is_live_load(load)
     }
   }
 }
@@ -96,9 +95,7 @@ proof fn offer_is_sound(
   prove after.answers_for(name, container)
   prove every other: NodeName { after.answers_for(other, container) == (other == name) }
   prove after.has_custodian(container)
-  prove after.has_one_leader(container)
   prove after.has_live_offers(container)
-  prove after.has_willing_peers(container)
   prove keeps_offers_live(before, after, container)
   prove after.has_true_messages(container)
   prove after.has_known_peers(container)
@@ -116,15 +113,12 @@ proof fn cancel_is_sound(
   require steps_for(before, after, name, container, outcome)
   claim stays_sound(before, after, container)
 
-  unfold before.is_sound_for(container)
   prove every other: NodeName {
     after.answers_for(other, container) == before.answers_for(other, container)
   }
 
-  prove after.has_custodian(container)
   prove after.has_one_leader(container)
   prove after.has_live_offers(container)
-  prove after.has_willing_peers(container)
   prove keeps_offers_live(before, after, container)
   prove after.has_true_messages(container)
   prove after.has_known_peers(container)
@@ -266,7 +260,6 @@ proof fn rest_is_sound(before: Cluster, container: Container, after: Cluster) {
 
   prove after.has_one_leader(container)
   prove after.has_live_offers(container)
-  prove after.has_willing_peers(container)
   prove keeps_offers_live(before, after, container)
   prove after.has_true_messages(container)
 }

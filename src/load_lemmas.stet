@@ -168,7 +168,6 @@ proof fn delivery_reaches_record(
         any own: Outcome { rules.receives(was, message.incoming(sequence), now, own) }
       }
     } by {
-      prove outcome.outcomes.has(container)
       prove rules.receives(was, message.incoming(sequence), now, outcome.outcomes[container])
     }
   }
@@ -188,11 +187,9 @@ proof fn loads_are_apart(
   require not cluster.record(one.receiver, container).decisions.has(sequence)
   claim identical(one, other)
 
-  unfold cluster.is_live_load(one)
-  unfold cluster.is_live_load(other)
   undecided_offer_is_heard(cluster, one.sender, container, one.receiver, sequence)
   undecided_offer_is_heard(cluster, other.sender, container, one.receiver, sequence)
-  prove one.sender == other.sender by { unfold cluster.is_sound_for(container) }
+  prove one.sender == other.sender
   nodes.wait_has_one_load(cluster.nodes[one.sender], one.name, other.name, container, sequence)
 }
 
@@ -330,8 +327,6 @@ proof fn arrivals_stay_true(before: Cluster, event: Event, after: Cluster) {
   claim after.has_true_arrivals()
 
   loads_are_kept(before, event, after)
-  unfold before.has_true_arrivals()
-  unfold before.has_true_subjects()
 }
 
 proof fn subject_stays_true(
@@ -349,9 +344,6 @@ proof fn subject_stays_true(
   require identical(after.network.message(id), some(message))
   claim after.has_true_subject(message)
 
-  unfold before.is_sound()
-  unfold before.has_true_arrivals()
-  unfold before.has_true_subjects()
   loads_are_kept(before, event, after)
   if identical(before.network.message(id), some(message)) {
     prove before.has_true_subject(message)
@@ -363,7 +355,6 @@ proof fn subject_stays_true(
       prove every _, load in after.nodes[message.from].sent_loads {
         load.sequences.get(container) != sequence
       } by {
-        prove after.was_offered(load)
         if not before.was_offered(load) { new_load_is_sound(before, event, after, load) }
       }
     }
@@ -371,8 +362,6 @@ proof fn subject_stays_true(
     prove message.from == name and before.nodes[name].resends(message.draft())
   } else if event is :at_node(name, action) {
     sent_subject_is_true(before, name, action, after, id, message)
-  } else {
-    cases event
   }
 }
 
@@ -429,7 +418,6 @@ proof fn loads_stay_sound(before: Cluster, event: Event, after: Cluster) {
   } by {
     if before.was_offered(load) {
       load_stays_in_step(before, event, after, load)
-      unfold before.is_live_load(load)
     } else {
       new_load_is_sound(before, event, after, load)
     }
@@ -505,7 +493,7 @@ proof fn decide_load_is_sound(
   if before.arrival(name, id) is some(load)
       and load.sequences.get(container) is some(sequence)
       and outcome.outcomes.get(container) is some(own) {
-    prove before.has_node(load.sender) by { unfold before.has_true_arrivals() }
+    prove before.has_node(load.sender)
     prove after.may_send(name, container, Outgoing {
       to: load.sender,
       kind: rules.announcing(verdict),

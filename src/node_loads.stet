@@ -279,9 +279,6 @@ pub proof fn wait_has_one_load(
   require node.sent_loads.get(one) is some(load) and load.sequences.get(container) == sequence
   require node.sent_loads.get(other) is some(load) and load.sequences.get(container) == sequence
   claim one == other
-
-  prove node.load_waits.get(container) == one
-  prove node.load_waits.get(container) == other
 }
 
 pub proof fn next_offer_is_in_no_load(node: Node, container: Container) {
