@@ -24,6 +24,10 @@ pub data Draft { to: NodeName, kind: Kind, subject: Subject }
 pub data Message { id: Number, from: NodeName, to: NodeName, kind: Kind, subject: Subject }
 
 pub fn Outgoing.about(self, container: Container) -> Draft {
+  // The driver's claims use this too, so it needs its own.
+  claim result.to == @to and result.kind == @kind
+  claim result.subject is :single(named, sequence) and named == container and sequence == @sequence
+
   Draft { to: @to, kind: @kind, subject: :single(container, @sequence) }
 }
 

@@ -268,6 +268,7 @@ spec fn resends_load(records: Map<Container, Record>, draft: Draft) -> Bool {
   }
 }
 
+// Two facts that the proof of P8 needs from Node's claims.
 pub proof fn wait_has_one_load(
   node: Node,
   one: LoadName,

@@ -24,7 +24,7 @@ pub type Node {
   // keys outlast a crash, as an index of the records, so that a restart needn't read them all.
   timers: SortedMap<Container, Ticks> = SortedMap.new(),
   pub readonly sent_loads: Map<LoadName, Frozen<Load>> = Map(),  // Every load that it ever offered.
-  load_waits: Map<Container, LoadName> = Map(),  // The other waiting records, and their loads.
+  load_waits: Map<Container, LoadName> = Map(),  // The records that wait on a load, and on which.
   load_timers: SortedMap<LoadName, Ticks> = SortedMap.new(),  // One for each of those loads.
   pub readonly arrivals: Arrivals = Arrivals(),
   pending_loads: Set<LoadId> = Set(),  // So that `open_loads` needn't read the finished ones.
