@@ -2,8 +2,9 @@
 
 Ramp crews and warehouses hand cargo containers to each other over unreliable links. `custody` is each
 node's handover state machine, with a driver that plays the network. A sender freezes a container until
-it learns the receiver's decision, so two nodes never both have the right to move it. SPEC.md has the
-events and the rules, and NOTES.md has what was decided where it's silent.
+it learns the receiver's decision, so two nodes never both have the right to move it. Up to 100
+containers can go as one load, which is signed for whole. SPEC.md has the events and the rules, and
+NOTES.md has what was decided where it's silent.
 
 ## Running it
 `stet build` writes tmp/main. (`stet release -o out/custody` builds one to ship.) Name the nodes as
@@ -20,29 +21,47 @@ arguments, and give it one event a line:
     no frozen
     responsible C1 shed
 
+A load takes the same four events, however many containers it has:
+
+    $ printf '%s\n' 'add ramp C1' 'add ramp C2' 'offer-load ramp T1 shed C1 C2' 'deliver 1' \
+        'accept-load shed ramp T1' 'deliver 2' | tmp/main ramp shed | tail -3
+    load ramp T1 2
+    released ramp C1 absent 1
+    released ramp C2 absent 1
+
 The state machine is in src/records.stet. The spec's offer, decide and receive functions are methods of
 `Record`, which give their new record by editing it in place. src/nodes.stet adds timers and crashes,
-src/networks.stet the messages in flight, and src/clusters.stet is the driver.
+and src/node_loads.stet takes a record's step for each container of a load. src/arrivals.stet has the
+loads that a node has been offered, src/networks.stet the messages in flight, and src/clusters.stet is
+the driver.
 
-Four files are only for proofs. src/rules.stet restates the rules for a record, and src/event_rules.stet
-those for an event. src/custody.stet states P5 and the invariant behind it, and src/custody_lemmas.stet
-proves that those rules keep it.
+Seven files are only for proofs. src/rules.stet restates the rules for a record, src/load_rules.stet
+those for a load, and src/event_rules.stet those for an event. src/custody.stet states P5 and the
+invariant behind it, and src/whole_loads.stet does the same for P8. src/custody_lemmas.stet and
+src/load_lemmas.stet prove that those rules keep them.
 
 ## What's proved
-Of the driver that main calls (`Cluster.answer`), for any number of nodes, containers and events:
+Of the driver that main calls (`Cluster.answer`), for any number of nodes, containers and events, with
+loads and single offers mixed in any way:
 - **P5.** After every event, each added container has exactly one responsible node, and at most one node
   has it held. That covers any order, loss and repeat of messages, and any splits and crashes. `audit`
   always finds that node.
+- **P8.** After every event, the receiver of each load has the same decision on all of its containers,
+  or has a decision on none.
 - An event is answered with `no` exactly when its rule refuses it, and then nothing changes. So `move`
-  succeeds exactly when the node is up and holds the container.
-- An add, offer, decision, cancel or delivery changes the one record that it's about just as R3 and R5
-  to R12 say, and no other record. Just the message that the rule names goes into flight, to the node
-  that it names. A message stays in flight, unchanged, until it's delivered or dropped.
+  succeeds exactly when the node is up and holds the container, and one container of a load can't be
+  accepted, refused or cancelled alone.
+- An add, or a single offer, decision, cancel or delivery, changes the one record that it's about just
+  as R3 and R5 to R12 say, and no other record. An event on a load changes just its containers' records,
+  as R19 to R22 say. Just the message that the rule names goes into flight, to the node that it names.
+  A message about a load names all of it. A message stays in flight, unchanged, until it's delivered or
+  dropped.
 - No event lowers a sequence, or changes or removes a stored decision, even once the container has left.
-- **P6.** A crash, a restart or a tick changes no record. Whatever a restart or a tick sends is the OFFER
-  or CANCEL of one of that node's waits, to its peer.
-- Only `crash` and `restart` change whether a node is up, only `split` and `heal` change a link, and each
-  changes just the one that it names.
+- **P6.** A crash, a restart or a tick changes no record, and loses no load or used name. Whatever a
+  restart or a tick sends is the OFFER or CANCEL of one of that node's waits, to its peer. If that wait
+  is on a load, it's sent for the whole load.
+- Only `crash` and `restart` change whether a node is up, only `split` and `heal` change a link, and
+  each changes just the one that it names.
 - Answering an event doesn't panic, but for the limits under "Checked at run time".
 
 Of a record's offer, decide and receive functions, for any record and any message:
@@ -52,13 +71,15 @@ Of a record's offer, decide and receive functions, for any record and any messag
   the offer is pending. The verdict is then stored. A `no`, or a repeat, leaves the record as it was.
 - **P3.** A message gives a container back exactly when it's the peer's REFUSED for the very offer that
   the record is waiting on. No message changes a held record, or stores an acceptance.
-- **P4.** Receiving never lowers the sequence. Neither receiving nor deciding changes or removes a stored
-  decision, and each decision that they send is stored.
+- **P4.** Receiving never lowers the sequence. Neither receiving nor deciding changes or removes a
+  stored decision, and each decision that they send is stored.
 
 Toward **P7**, which as a whole is only tested:
-- A node has a timer for each waiting record and for no other.
-- After any history, if a waiting record's resend reaches its peer, the peer either sends back a decision
-  on that offer, or has it pending and may decide it either way.
+- A node has a timer for each record that waits on a single offer, and for each load that some record
+  still waits on. It has no others.
+- After any history, if a waiting record's resend reaches its peer, the peer either sends back a
+  decision on that offer, or has it pending. The driver lets a node that's up decide any pending offer
+  either way, alone or else with its load.
 
 The driver's proofs begin at an event that has been read, and end at the records, the messages in flight
 and whether the answer begins with `no`.
@@ -67,20 +88,19 @@ Of main: if the library that writes the answers reports a failure, the exit code
 Answers have no other way out.
 
 ## Checked at run time
-Each of these would be a panic:
-- A tick checks that each timer that runs out belongs to a waiting record. That can't fail if the sorted
-  map visits only its own keys, which its library tests but doesn't prove.
-- A run sends at most 999999999999998 messages, and a sorted map holds 2^48 entries.
+A run sends at most 999999999999998 messages, and a sorted map holds 2^48 entries. One more would panic.
 
 ## What's only tested
-- **P7** (every wait ends once the network works): on random histories. Those check P5 and P6 again, and
-  P5 is also checked in every state that three nodes and one container can reach in four offers.
+- **P7** (every wait ends once the network works): on random histories, with loads and without. Those
+  check P5, P6 and P8 again, and P5 is also checked in every state that three nodes and one container
+  can reach in four offers.
 - When resends happen, in what order, and that none is left out.
-- The text of an answer, including which reason a `no` gives and what `net` lists, and that IDs count up
-  from 1. These and the resends are tested by the owner's examples, and by comparing each answer with a
-  plain model of the spec.
-- Reading arguments and lines, the failures, and that main gives each event to one cluster and prints its
-  answer: by examples, and by trying every byte in each kind of field.
+- The text of an answer, including which reason a `no` gives, what `net` and `loads` list, the order of
+  a load's containers, and that IDs count up from 1. These and the resends are tested by the owner's
+  examples, and by comparing each answer with a plain model of the spec.
+- Reading arguments and lines, the failures, and that main gives each event to one cluster and prints
+  its answer: by examples, and by trying every byte in each kind of field.
 - That a full disk is noticed and reported: by test/run.sh.
 - Size: test/large.py runs 64 nodes through 200,000 handovers of one container, 200,000 waits at once,
-  and lines of 40 MB. Each takes about a second or less.
+  100,000 loads one after another and as many at once, 2,000 loads of 100 containers, and lines of
+  40 MB. Each takes about a second or less. That's also the check that finished loads slow nothing down.
