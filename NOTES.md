@@ -1,10 +1,17 @@
 # Notes
 
 ## Open questions about the spec
-None.
+1. **What sequence does a landed container show?** The ticket books it in "like a new container", and
+   its cases only land ones that left at 0. It's held at the sequence that it left at, and the node
+   keeps its decisions (R27). Starting again at 0 would break rules 1 and 3: its next offer would reuse
+   a number, and an old decision on that number could leave it with no holder, or with two.
+2. **May it land at a node that's still frozen or recalling from before it left?** Yes, as rule 9 asks
+   (R27). I don't read that as breaking rule 2. The container could only leave once that offer was
+   accepted, so the node learns the outcome from the landing, as it does from a higher offer in R9.
 
 ## Rules that must always hold
-1. Two nodes never both have the right to move a container, and exactly one answers for it (P5).
+1. Two nodes never both have the right to move a container, and exactly one answers for it unless it's
+   away (P5).
 2. A container that I offered stays frozen until I learn the outcome. Only the peer's refusal of that
    very offer gives it back, and no timer or cancel does (P1, P3).
 3. A decision is final. It's stored before it's sent, and is never changed or forgotten (P2, P4).
@@ -13,6 +20,9 @@ None.
 6. An event that's refused, or a line that's faulty, changes nothing and sends nothing (R2).
 7. A load changes hands whole or not at all. Its receiver never has decisions on only part of it, or
    decisions that differ (P8).
+8. Only the node that holds a container can record its departure. While it's away, no node answers for
+   it, or may move it or offer it (P9). No crash undoes that (R26).
+9. A container that's away can always be added again, at any node that's up (P10).
 
 All of these hold with loads and single offers mixed in any way.
 
