@@ -10,14 +10,17 @@ import ./messages { Draft, Incoming, Message, Outgoing, Subject }
 import ./names { Container, LoadName, NodeName, Number }
 import ./networks { Network }
 import ./nodes { LoadOutcome, Node }
-import ./records { Outcome, Record, Verdict }
+import ./records { Outcome, Record, Sequence, Verdict }
 import ./refusals { NamedRefusal, Refusal }
 import ./rules
+
+// A container that's away has the sequence that it left at (R26).
+type Whereabouts = here | away(Sequence)
 
 pub type Cluster {
   nodes: Map<NodeName, Node>,
   network: Network = Network(),
-  register: Set<Container> = Set(),  // Every container that was ever added.
+  register: Map<Container, Whereabouts> = Map(),  // Every container that was ever added.
 }
   claim every name, node in @nodes { node.name == name }
   // Nothing is kept about a container that was never added.
@@ -134,9 +137,14 @@ fn Cluster.act(edit self, name: NodeName, action: Action) -> Text {
   match action {
     :add(container) => {
       if @register.has(container) { fail Refusal.exists }
-      _ = @register.add(container)
+      @register[container] = :here
       node.add(container)
       view_line("added", node, container)
+    }
+    :depart(container) => {
+      node.depart(container)
+      @register[container] = :away(node.record(container).sequence)
+      view_line("departed", node, container)
     }
     :move(container) => {
       node.record(container).check_held()
@@ -227,7 +235,8 @@ fn Cluster.responsible_node(self, container: Container) -> NodeName {
   claim never panics
   claim if succeeds { @answers_for(result, container) }
 
-  if not @register.has(container) { fail Refusal.no_container }
+  whereabouts = @register.get(container) else fail Refusal.no_container
+  if whereabouts is :away(_) { fail Refusal.departed }
 
   proof sound_facts(self, container)
   var responsible = List<NodeName>()

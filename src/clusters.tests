@@ -19,6 +19,7 @@ test "a down node says so before any other check" {
   _ = cluster.play("add ramp C1\ncrash ramp")
   event = each(
     "add ramp C1",
+    "depart ramp C1",
     "move ramp C2",
     "offer ramp C1 ramp",
     "accept ramp C1 1",
@@ -159,6 +160,24 @@ test "open loads are listed by sender and then name, with just the containers th
   expect cluster.play("loads ramp") == "loads ramp 1\nopen ramp T1 shed recalling C2\n"
   expect cluster.play("cancel-load cold U\ndeliver 7\nloads shed")
     == "loads shed 1\nopen shed S ramp frozen A\n"
+}
+
+test "a container that has departed is nobody's, even after a crash" {
+  var cluster = Cluster(node_names)
+  expect cluster.play("add ramp C1\ndepart shed C1") == "no absent\n"
+  expect cluster.play("depart ramp C1") == "departed ramp C1 absent 0\n"
+  expect cluster.play("crash ramp\nrestart ramp\naudit C1") == "no departed\n"
+  expect cluster.play(each("move ramp C1", "offer ramp C1 shed", "depart ramp C1")) == "no absent\n"
+}
+
+test "one container of a load departs by itself, and the load's sender still hears the outcome" {
+  var cluster = cluster_with_load()
+  _ = cluster.play("copy 1\naccept-load shed ramp T1\ndrop 2\ndepart shed C1")
+  expect cluster.play("audit C1") == "no departed\n"
+  expect cluster.play("audit C2") == "responsible C2 shed\n"
+  expect cluster.play("{each("deliver 1", "accept-load shed ramp T1")}\ndeliver 3")
+    == "load ramp T1 2\nreleased ramp C1 absent 1\nreleased ramp C2 absent 1\n"
+  expect cluster.play("move shed C1") == "no absent\n"
 }
 
 const containers: List<Text> = ["C2", "C10", "A"]
@@ -333,7 +352,7 @@ test "P8: a load's receiver has the same decision on all of it, or has none" (se
 
 test "P5: each container has one responsible node, and at most one holder" (seed: u64) {
   _ = random_history(seed, each(false, true), history_size, cluster => {
-    for container in cluster.register {
+    for container, _ in cluster.register {
       expect cluster.nodes.count((_, node) => cluster.is_responsible(node, container)) == 1
       expect cluster.holder_count(container) <= 1
     }
@@ -387,7 +406,7 @@ test "P7: once the network works, every wait ends with one holder" (seed: u64, s
   cluster.play_calm_round(edit rng)
   cluster.play_calm_round(edit rng)
   expect not cluster.has_waits() and cluster.network.messages().is_empty()
-  for container in cluster.register { expect cluster.holder_count(container) == 1 }
+  for container, _ in cluster.register { expect cluster.holder_count(container) == 1 }
 }
 
 test "every answer matches a plain model of the spec" (seed: u64) {

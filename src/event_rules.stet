@@ -11,7 +11,11 @@ spec fn Cluster.is_up(self, name: NodeName) -> Bool {
   @nodes.get(name) is some(node) and node.is_up
 }
 
-// R2 to R7, R13, R15 to R17, R19 to R21 and R24.
+spec fn Cluster.is_here(self, container: Container) -> Bool {
+  @register.get(container) is some(:here)
+}
+
+// R2 to R7, R13, R15 to R17, R19 to R21, R24 and R26.
 spec fn Cluster.allows(self, event: Event) -> Bool {
   match event {
     :at_node(name, action) => @allows_action(name, action)
@@ -20,14 +24,14 @@ spec fn Cluster.allows(self, event: Event) -> Bool {
     :drop(id) => @network.message(id) is not none
     :split(one, other) | :heal(one, other) => one != other
     :net => true
-    :audit(container) => @register.has(container)
+    :audit(container) => @is_here(container)
   }
 }
 
 spec fn Cluster.allows_action(self, name: NodeName, action: Action) -> Bool {
   @is_up(name) and match action {
     :add(container) => not @register.has(container)
-    :move(container) => @record(name, container).state is :held
+    :depart(container) | :move(container) => @record(name, container).state is :held
     :offer(container, target) => rules.may_offer(@record(name, container), name, target)
     :decide(container, sequence, verdict) => rules.may_decide(
       @record(name, container),
@@ -67,6 +71,7 @@ spec fn follows(before: Cluster, event: Event, after: Cluster) -> Bool {
 spec fn follows_action(before: Cluster, name: NodeName, action: Action, after: Cluster) -> Bool {
   match action {
     :add(container) => adds(before, name, container, after)
+    :depart(container) => departs(before, name, container, after)
     :offer(container, target) => any outcome: Outcome {
       rules.offers(before.record(name, container), target, after.record(name, container), outcome)
         and steps(before, after, name, container, outcome, none)
@@ -112,11 +117,29 @@ spec fn follows_action(before: Cluster, name: NodeName, action: Action, after: C
 // R3.
 spec fn adds(before: Cluster, name: NodeName, container: Container, after: Cluster) -> Bool {
   rules.starts_as(after.record(name, container), :held)
-    and keeps_other_records(before, after, name, container)
+    and books(before, after, name, container, :here)
+}
+
+// R26.
+spec fn departs(before: Cluster, name: NodeName, container: Container, after: Cluster) -> Bool {
+  rules.departs(before.record(name, container), after.record(name, container))
+    and books(before, after, name, container, :away(before.record(name, container).sequence))
+}
+
+// Only this record and the container's entry in the register may have changed. Nothing is sent.
+spec fn books(
+  before: Cluster,
+  after: Cluster,
+  name: NodeName,
+  container: Container,
+  whereabouts: Whereabouts,
+) -> Bool {
+  keeps_other_records(before, after, name, container)
     and keeps_loads(before, after)
     and carries(before, after, none, none)
+    and after.register.get(container) == whereabouts
     and every other: Container {
-      after.register.has(other) == (other == container or before.register.has(other))
+      other == container or after.register.get(other) == before.register.get(other)
     }
 }
 

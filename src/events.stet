@@ -17,6 +17,7 @@ pub type Event =
 // What only a node that's up can do (R2).
 pub type Action =
   | add(Container)
+  | depart(Container)
   | move(Container)
   | offer(Container, target: NodeName)
   | decide(Container, Number, Verdict)
@@ -70,6 +71,7 @@ fn leading_fields(line: [u8]) -> List<[u8]> {
 fn parse_event(word: Str, fields: [[u8]]) -> Event {
   match (word, fields) {
     ("add", [n, c]) => :at_node(node(n), :add(container(c)))
+    ("depart", [n, c]) => :at_node(node(n), :depart(container(c)))
     ("move", [n, c]) => :at_node(node(n), :move(container(c)))
     ("offer", [n, c, m]) => :at_node(node(n), :offer(container(c), node(m)))
     ("accept", [n, c, seq]) => :at_node(node(n), :decide(container(c), number(seq), :accept))
@@ -103,7 +105,7 @@ fn parse_event(word: Str, fields: [[u8]]) -> Event {
 table field_count(word: Str) -> Int? {
   "offer-load" => 4
   "offer" or "accept" or "refuse" or "cancel" or "accept-load" or "refuse-load" => 3
-  "add" or "move" or "show" or "split" or "heal" or "cancel-load" => 2
+  "add" or "depart" or "move" or "show" or "split" or "heal" or "cancel-load" => 2
   "tick" or "crash" or "restart" or "deliver" or "copy" or "drop" or "audit" or "loads" => 1
   "net"        => 0
   else         => none

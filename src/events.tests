@@ -2,6 +2,7 @@ fn parse(line: [u8]) -> Event? { parse_line(line, Set.of(["ramp", "shed"])) }
 
 const samples: List<(Text, Event)> = [
   ("add ramp C1", :at_node("ramp", :add("C1"))),
+  ("depart ramp C1", :at_node("ramp", :depart("C1"))),
   ("move ramp C1", :at_node("ramp", :move("C1"))),
   ("offer ramp C1 shed", :at_node("ramp", :offer("C1", "shed"))),
   ("accept ramp C1 7", :at_node("ramp", :decide("C1", 7, :accept))),

@@ -90,6 +90,17 @@ pub fn Node.add(edit self, container: Container) {
   @records[container] = Record.added()
 }
 
+// R26.
+pub fn Node.depart(edit self, container: Container) {
+  spec before = (old self).record(container)
+  claim succeeds == (before.state is :held)
+  claim if succeeds { rules.departs(before, @record(container)) }
+  claim if succeeds { changes_only(old self, self, container) } else { identical(self, old self) }
+
+  edit record = @records.get(container) else fail Refusal.absent
+  record.depart()
+}
+
 pub fn Node.offer(edit self, container: Container, target: NodeName) -> Outcome {
   spec before = (old self).record(container)
   claim succeeds == rules.may_offer(before, old @name, target)

@@ -63,6 +63,7 @@ test "a restart resends at once, and starts the timers again" {
 test "a refused step on an unmet container leaves no record" {
   var node = Node("ramp")
   expect node.offer("C1", "shed") fails Refusal.absent
+  expect node.depart("C1") fails Refusal.absent
   expect node.decide("C1", 1, :accept) fails Refusal.no_offer
   expect node.cancel("C1", 1) fails Refusal.no_offer
   expect node.records.is_empty() and node.record("C1") == Record.unmet()

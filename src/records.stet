@@ -60,7 +60,7 @@ pub fn Record.is_waiting_at(self, sequence: Number) -> Bool {
   @state is :frozen(_) | :recalling(_) and @sequence == sequence
 }
 
-// R4. Only a held container may be moved or offered.
+// R4. Only a held container may be moved or offered, or depart.
 pub fn Record.check_held(self) {
   claim succeeds == (@state is :held)
 
@@ -71,6 +71,15 @@ pub fn Record.check_held(self) {
     :recalling(_) => fail Refusal.recalling
     :pending(_) => fail Refusal.pending
   }
+}
+
+// R26.
+pub fn Record.depart(edit self) {
+  claim succeeds == (old @state is :held)
+  claim if succeeds { rules.departs(old self, self) } else { identical(self, old self) }
+
+  @check_held()
+  @state = :absent
 }
 
 // R5's reasons that are about the record.

@@ -16,6 +16,7 @@ pub table Refusal | reason: Str {
   up              | "up"
   exists          | "exists"
   no_container    | "no-container"
+  departed        | "departed"
   duplicate       | "duplicate"
 }
 

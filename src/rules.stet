@@ -1,5 +1,5 @@
-// R5 to R14 in the spec's words, for claims: when a step is allowed, and how it relates the record
-// before it to the record after it. Nothing here calls the code that it judges.
+// A record's rules in the spec's words, for claims: when a step is allowed, and how it relates the
+// record before it to the record after it. Nothing here calls the code that it judges.
 import ./messages { Incoming, Kind, Outgoing }
 import ./names { NodeName, Number }
 import ./records { Decision, Outcome, Record, State, Verdict, Word }
@@ -105,6 +105,11 @@ pub spec fn resends(record: Record, sent: Outgoing) -> Bool {
     :recalling(peer) => sends(sent, peer, :cancel, record.sequence)
     :absent | :held | :pending(_) => false
   }
+}
+
+// R26.
+pub spec fn departs(before: Record, after: Record) -> Bool {
+  moves_to(before, after, :absent, before.sequence)
 }
 
 pub spec fn announcing(verdict: Verdict) -> Kind {
