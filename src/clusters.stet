@@ -124,7 +124,7 @@ fn Cluster.apply(edit self, event: Event) -> Text {
 }
 
 fn Cluster.act(edit self, name: NodeName, action: Action) -> Text {
-  proved require @has_node(name)
+  proved require @is_sound(), @has_node(name)
   claim if fails { identical(self, old self) }
   claim succeeds == (old self).allows_action(name, action)
   claim if succeeds { follows_action(old self, name, action, self) }
@@ -136,9 +136,14 @@ fn Cluster.act(edit self, name: NodeName, action: Action) -> Text {
 
   match action {
     :add(container) => {
-      if @register.has(container) { fail Refusal.exists }
+      sequence: Sequence = match @register.get(container) {
+        none => 0
+        some(:away(left_at)) => left_at
+        some(:here) => fail Refusal.exists
+      }
+
       @register[container] = :here
-      node.add(container)
+      node.add(container, sequence)
       view_line("added", node, container)
     }
     :depart(container) => {

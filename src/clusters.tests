@@ -180,6 +180,67 @@ test "one container of a load departs by itself, and the load's sender still hea
   expect cluster.play("move shed C1") == "no absent\n"
 }
 
+// Shed accepted C1 from ramp, and it has flown. Ramp is still frozen, and the OFFER and the
+// ACCEPTED are still in flight as messages 1 and 2.
+fn cluster_with_departure() -> Cluster {
+  var cluster = Cluster(node_names)
+  _ = cluster.play("add ramp C1\noffer ramp C1 shed\ncopy 1\naccept shed C1 1\ndepart shed C1")
+  cluster
+}
+
+test "a container lands at any node, at the sequence that it left at" {
+  var cluster = cluster_with_departure()
+  name = each(node_names)
+  expect cluster.play("add {name} C1") == "added {name} C1 held 1\n"
+  expect cluster.play("add {each(node_names)} C1") == "no exists\n"
+  expect cluster.play("audit C1") == "responsible C1 {name}\n"
+  expect cluster.play("refuse shed C1 1") == "no decided\n"
+}
+
+test "an acceptance from before the flight doesn't answer an offer after it" {
+  var cluster = cluster_with_departure()
+  expect cluster.play("add ramp C1\noffer ramp C1 shed\ndeliver 2")
+    == "ignored ramp C1 frozen 2 shed\n"
+  expect cluster.play("deliver 1").starts_with("replayed shed C1 absent 1\n")
+  expect cluster.play("deliver 3") == "received shed C1 pending 2 ramp\n"
+  expect cluster.play("audit C1") == "responsible C1 ramp\n"
+}
+
+test "a refusal from before the flight doesn't give the container a second holder" {
+  var cluster = Cluster(node_names)
+  _ = cluster.play("add ramp C1\noffer ramp C1 shed\ndeliver 1\nrefuse shed C1 1\ncopy 2")
+  expect cluster.play("depart ramp C1\ncopy 2") == "ignored ramp C1 absent 1\n"
+  expect cluster.play("add ramp C1\noffer ramp C1 shed\ndeliver 3\naccept shed C1 2\ndeliver 2")
+    == "ignored ramp C1 frozen 2 shed\n"
+  expect cluster.play("audit C1") == "responsible C1 shed\n"
+}
+
+test "a landing ends the wait of the node that it lands at, and of no other" {
+  var cluster = cluster_with_departure()
+  _ = cluster.play(each("net", "cancel ramp C1 1"))
+  resend = each("tick ramp\ntick ramp\ntick ramp", "crash ramp\nrestart ramp")
+  expect cluster.play("add cold C1\n{resend}").contains("send")
+  expect cluster.play("depart cold C1\nadd ramp C1") == "added ramp C1 held 1\n"
+  expect not cluster.play(resend).contains("send")
+  expect cluster.play("deliver 2") == "ignored ramp C1 held 1\n"
+}
+
+test "a container that lands at its load's sender stops waiting, and the rest still wait" {
+  var cluster = cluster_with_load()
+  _ = cluster.play("deliver 1\naccept-load shed ramp T1\ndepart shed C1\nadd ramp C1")
+  expect cluster.play("loads ramp") == "loads ramp 1\nopen ramp T1 shed frozen C2\n"
+  expect cluster.play("crash ramp\nrestart ramp")
+    == "restarted ramp\nsend 3 ramp shed OFFER load T1 C1 1 C2 1\n"
+
+  (ending, answer) = each(
+    ("deliver 2", "load ramp T1 2\nignored ramp C1 held 1\nreleased ramp C2 absent 1\n"),
+    ("depart shed C2\nadd ramp C2", "added ramp C2 held 1\n"),
+  )
+  expect cluster.play(ending) == answer
+  expect cluster.play("loads ramp") == "loads ramp 0\n"
+  expect cluster.play("crash ramp\nrestart ramp") == "restarted ramp\n"
+}
+
 const containers: List<Text> = ["C2", "C10", "A"]
 
 // With loads there are more, so that a node often holds several.

@@ -15,7 +15,11 @@ spec fn Cluster.is_here(self, container: Container) -> Bool {
   @register.get(container) is some(:here)
 }
 
-// R2 to R7, R13, R15 to R17, R19 to R21, R24 and R26.
+spec fn Cluster.is_away(self, container: Container) -> Bool {
+  @register.get(container) is some(:away(_))
+}
+
+// R2 to R7, R13, R15 to R17, R19 to R21, R24, R26 and R27.
 spec fn Cluster.allows(self, event: Event) -> Bool {
   match event {
     :at_node(name, action) => @allows_action(name, action)
@@ -30,7 +34,7 @@ spec fn Cluster.allows(self, event: Event) -> Bool {
 
 spec fn Cluster.allows_action(self, name: NodeName, action: Action) -> Bool {
   @is_up(name) and match action {
-    :add(container) => not @register.has(container)
+    :add(container) => not @register.has(container) or @is_away(container)
     :depart(container) | :move(container) => @record(name, container).state is :held
     :offer(container, target) => rules.may_offer(@record(name, container), name, target)
     :decide(container, sequence, verdict) => rules.may_decide(
@@ -114,10 +118,14 @@ spec fn follows_action(before: Cluster, name: NodeName, action: Action, after: C
   }
 }
 
-// R3.
+// R3 and R27.
 spec fn adds(before: Cluster, name: NodeName, container: Container, after: Cluster) -> Bool {
-  rules.starts_as(after.record(name, container), :held)
-    and books(before, after, name, container, :here)
+  books(before, after, name, container, :here)
+    and if before.register.get(container) is some(:away(left_at)) {
+      rules.adds(before.record(name, container), left_at, after.record(name, container))
+    } else {
+      rules.starts_as(after.record(name, container), :held)
+    }
 }
 
 // R26.

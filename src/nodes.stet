@@ -7,7 +7,7 @@ import ./load_rules
 import ./loads { Load, LoadId, Manifest }
 import ./messages { Draft, Incoming, Kind, Outgoing }
 import ./names { Container, LoadName, NodeName, Number }
-import ./records { Outcome, Record, State, Verdict }
+import ./records { Outcome, Record, Sequence, State, Verdict }
 import ./refusals { NamedRefusal, Refusal }
 import ./rules
 
@@ -81,13 +81,20 @@ pub fn Node.record(self, container: Container) -> read Record {
   @records.get(container) else unmet
 }
 
-// R3. The caller keeps the register of containers, and has checked that this one is new.
-pub fn Node.add(edit self, container: Container) {
-  require not @records.has(container)
-  claim rules.starts_as(@record(container), :held)
+// R3 and R27. The caller keeps the register, and has checked that the container is new or away.
+pub fn Node.add(edit self, container: Container, sequence: Sequence) {
+  proved require sequence >= @record(container).sequence
+  claim rules.adds((old self).record(container), sequence, @record(container))
   claim changes_only(old self, self, container)
 
-  @records[container] = Record.added()
+  // The container could only depart once this offer was accepted, so its landing says as much as
+  // the ACCEPTED that hasn't arrived.
+  record = @record(container)
+  if record.awaited_peer() is some(peer) {
+    _ = @receive(container, Incoming { from: peer, kind: :accepted, sequence: record.sequence })
+  }
+
+  @records.get_or_insert(container, Record.unmet()).add(sequence)
 }
 
 // R26.

@@ -5,7 +5,7 @@ import ./refusals { Refusal }
 fn waiting_node(containers: [Str]) -> Node {
   var node = Node("ramp")
   for container in containers {
-    node.add(container)
+    node.add(container, 0)
     _ = node.offer(container, "shed")
   }
 
@@ -51,7 +51,7 @@ test "a message that ends the wait stops the timer" {
 
 test "a restart resends at once, and starts the timers again" {
   var node = waiting_node(["C1"])
-  node.add("C2")
+  node.add("C2", 0)
   _ = node.tick()
   node.crash()
   expect not node.is_up
@@ -71,7 +71,7 @@ test "a refused step on an unmet container leaves no record" {
 
 // Adds the containers, and offers them to shed as a load. Returns its OFFER.
 fn Node.offer_new_load(edit self, name: Str, containers: Manifest) -> Draft {
-  for container in containers { @add(container) }
+  for container in containers { @add(container, 0) }
   @offer_load(name, "shed", containers).sent else panic("an offer is sent")
 }
 
@@ -111,7 +111,7 @@ test "cancelling a load restarts its timer, and recalls only what still waits on
 
 test "a container at the sequence limit is named, and stops its whole load" {
   var node = Node("ramp")
-  node.add("A")
+  node.add("A", 0)
   _ = node.receive("B", Incoming { from: "cold", kind: :offer, sequence: 999_999_999_999_999 })
   _ = node.decide("B", 999_999_999_999_999, :accept)
   expect node.offer_load("T1", "shed", ["A", "B"]) fails NamedRefusal.container(:exhausted, "B")

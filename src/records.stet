@@ -46,7 +46,14 @@ pub data Outcome { word: Word, sent: Outgoing? = none }
 // The record of a container that the node has never met.
 pub fn Record.unmet() -> Record { Record { state: :absent, sequence: 0 } }
 
-pub fn Record.added() -> Record { Record { state: :held, sequence: 0 } }
+// R3 and R27. The decisions stay, to answer any late message from an earlier stay.
+pub fn Record.add(edit self, sequence: Sequence) {
+  proved require sequence >= @sequence
+  claim rules.adds(old self, sequence, self)
+
+  @state = :held
+  @sequence = sequence
+}
 
 // The peer whose decision this record is waiting for, if it's frozen or recalling.
 pub fn Record.awaited_peer(self) -> read NodeName? {

@@ -5,7 +5,7 @@ fn record_at(state: State, sequence: Sequence) -> Record {
 }
 
 test "an offer freezes the container under the next number" {
-  var record = Record.added()
+  var record = record_at(:held, 0)
   expect record.offer("ramp", "shed")
     == Outcome { word: :offered, sent: Outgoing { to: "shed", kind: :offer, sequence: 1 } }
   expect record == record_at(:frozen("shed"), 1)
@@ -191,7 +191,7 @@ fn World.responsible_count(self) -> Int {
 test "P5: one node is responsible in every state that three nodes reach in four offers" {
   set_time_limit(120s)
   var start = World { records: Map.of(small_world_nodes, name => (name, Record.unmet())) }
-  start.records["a"] = Record.added()
+  start.records["a"] = record_at(:held, 0)
 
   var seen = Set.of([start.key()]), unexplored: List<World> = [start], last_holders = Set<Text>()
   while unexplored.pop() is some(world) {

@@ -11,6 +11,11 @@ pub spec fn starts_as(record: Record, state: State) -> Bool {
   record.state == state and record.sequence == 0 and record.decisions.is_empty()
 }
 
+// R3 and R27.
+pub spec fn adds(before: Record, sequence: Int, after: Record) -> Bool {
+  moves_to(before, after, :held, sequence)
+}
+
 // P4. The sequence is no lower, and no decision was changed or removed.
 pub spec fn remembers(before: Record, after: Record) -> Bool {
   after.sequence >= before.sequence
