@@ -788,3 +788,208 @@ test "example: a load has at most 100 containers" with scenarios {
     fault: "line 2: malformed",
   )
 }
+
+test "example: a container departs" with scenarios {
+  expect_transcript(
+    "ramp shed",
+    """
+      > add shed AKE12345LH
+      added shed AKE12345LH held 0
+      > offer shed AKE12345LH ramp
+      offered shed AKE12345LH frozen 1 ramp
+      send 1 shed ramp OFFER AKE12345LH 1
+      > deliver 1
+      received ramp AKE12345LH pending 1 shed
+      > accept ramp AKE12345LH 1
+      accepted ramp AKE12345LH held 1
+      send 2 ramp shed ACCEPTED AKE12345LH 1
+      > deliver 2
+      released shed AKE12345LH absent 1
+      > depart ramp AKE12345LH
+      departed ramp AKE12345LH absent 1
+      > net
+      net 0
+      > audit AKE12345LH
+      no departed
+      > move ramp AKE12345LH
+      no absent
+      > offer ramp AKE12345LH shed
+      no absent
+      > offer-load ramp T1 shed AKE12345LH
+      no absent AKE12345LH
+      > depart ramp AKE12345LH
+      no absent
+      """,
+  )
+}
+
+test "example: only a holder can record a departure" with scenarios {
+  expect_transcript(
+    "ramp shed",
+    """
+      > depart ramp C1
+      no absent
+      > audit C1
+      no no-container
+      > add ramp C1
+      added ramp C1 held 0
+      > depart shed C1
+      no absent
+      > offer ramp C1 shed
+      offered ramp C1 frozen 1 shed
+      send 1 ramp shed OFFER C1 1
+      > depart ramp C1
+      no frozen
+      > deliver 1
+      received shed C1 pending 1 ramp
+      > depart shed C1
+      no pending
+      > cancel ramp C1 1
+      cancelling ramp C1 recalling 1 shed
+      send 2 ramp shed CANCEL C1 1
+      > depart ramp C1
+      no recalling
+      > crash ramp
+      crashed ramp
+      > depart ramp C1
+      no down
+      > add shed C1
+      no exists
+      > audit C1
+      responsible C1 ramp
+      """,
+  )
+}
+
+test "example: a container lands at another node" with scenarios {
+  expect_transcript(
+    "ramp shed import",
+    """
+      > add ramp C1
+      added ramp C1 held 0
+      > depart ramp C1
+      departed ramp C1 absent 0
+      > add import C1
+      added import C1 held 0
+      > add ramp C1
+      no exists
+      > audit C1
+      responsible C1 import
+      > move ramp C1
+      no absent
+      > move import C1
+      movable import C1 held 0
+      > offer import C1 shed
+      offered import C1 frozen 1 shed
+      send 1 import shed OFFER C1 1
+      > deliver 1
+      received shed C1 pending 1 import
+      > accept shed C1 1
+      accepted shed C1 held 1
+      send 2 shed import ACCEPTED C1 1
+      > deliver 2
+      released import C1 absent 1
+      > audit C1
+      responsible C1 shed
+      > depart shed C1
+      departed shed C1 absent 1
+      > audit C1
+      no departed
+      """,
+  )
+}
+
+test "example: a crash doesn't undo a departure" with scenarios {
+  expect_transcript(
+    "ramp shed",
+    """
+      > add ramp C1
+      added ramp C1 held 0
+      > depart ramp C1
+      departed ramp C1 absent 0
+      > crash ramp
+      crashed ramp
+      > audit C1
+      no departed
+      > add ramp C1
+      no down
+      > restart ramp
+      restarted ramp
+      > show ramp C1
+      state ramp C1 absent 0
+      > audit C1
+      no departed
+      > add ramp C1
+      added ramp C1 held 0
+      > audit C1
+      responsible C1 ramp
+      > depart ramp C1
+      departed ramp C1 absent 0
+      > crash ramp
+      crashed ramp
+      > add shed C1
+      added shed C1 held 0
+      > audit C1
+      responsible C1 shed
+      """,
+  )
+}
+
+test "example: one container of a load departs" with scenarios {
+  expect_transcript(
+    "ramp shed",
+    """
+      > add shed C1
+      added shed C1 held 0
+      > add ramp C2
+      added ramp C2 held 0
+      > depart ramp C2
+      departed ramp C2 absent 0
+      > add shed C2
+      added shed C2 held 0
+      > offer-load shed T1 ramp C2 C1
+      load shed T1 2
+      offered shed C1 frozen 1 ramp
+      offered shed C2 frozen 1 ramp
+      send 1 shed ramp OFFER load T1 C1 1 C2 1
+      > depart shed C1
+      no frozen
+      > deliver 1
+      load shed T1 2
+      received ramp C1 pending 1 shed
+      received ramp C2 pending 1 shed
+      > depart ramp C1
+      no pending
+      > accept-load ramp shed T1
+      load shed T1 2
+      accepted ramp C1 held 1
+      accepted ramp C2 held 1
+      send 2 ramp shed ACCEPTED load T1 C1 1 C2 1
+      > deliver 2
+      load shed T1 2
+      released shed C1 absent 1
+      released shed C2 absent 1
+      > depart ramp C1
+      departed ramp C1 absent 1
+      > audit C1
+      no departed
+      > audit C2
+      responsible C2 ramp
+      > move ramp C2
+      movable ramp C2 held 1
+      """,
+  )
+}
+
+test "example: a departure from an unknown node" with scenarios {
+  expect_transcript(
+    "ramp shed",
+    """
+      > add ramp C1
+      added ramp C1 held 0
+      > depart gate C1
+      > audit C1
+      """,
+    fault: "line 2: unknown-node",
+  )
+}
