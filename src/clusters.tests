@@ -247,6 +247,16 @@ const containers: List<Text> = ["C2", "C10", "A"]
 const load_containers: List<Text> = containers + ["T1", "9", "Z", "B"]
 const history_size = 1500
 
+// What a random history has besides single offers. Flights are departures and landings.
+data Mix { has_loads: Bool = false, has_flights: Bool = false }
+
+const mixes: List<Mix> = [
+  Mix {},
+  Mix { has_loads: true },
+  Mix { has_flights: true },
+  Mix { has_loads: true, has_flights: true },
+]
+
 fn pick(edit rng: Rng, choices: [Text]) -> Text { choices[rng.below(choices.size)] }
 
 // Stale messages pile up, so half the time this picks one that its receiver is likely to act on.
@@ -302,13 +312,35 @@ fn Cluster.random_early_return(self, edit rng: Rng, container: Text) -> Text? {
   none
 }
 
+// Most of these fly a container out before its last sender has heard the outcome, or land one.
+fn Cluster.random_flight(self, edit rng: Rng, node: Text) -> Text? {
+  var flights = List<Text>()
+  for container, whereabouts in @register {
+    if whereabouts is :away(_) {
+      flights.push("add {node} {container}")
+    } else if @nodes[node].record(container).awaited_peer() is some(peer)
+        and @nodes[peer].record(container).state is :held {
+      flights.push("depart {peer} {container}")
+    } else if rng.chance(0.02) {
+      flights.push("depart {node} {container}")
+    }
+  }
+
+  rng.choice(flights)
+}
+
 // Any event can come up, but most are aimed at a live record or message, so that containers
 // change hands many times in one history.
-fn Cluster.random_event(self, edit rng: Rng, has_loads: Bool) -> Text {
+fn Cluster.random_event(self, edit rng: Rng, mix: Mix) -> Text {
+  Mix { has_loads, has_flights } = mix
   container = pick(edit rng, if has_loads { load_containers } else { containers })
   involved = node_names.filter(name => @nodes[name].record(container).state is not :absent)
   node = pick(edit rng, node_names + involved + involved + involved)
   other = pick(edit rng, node_names)
+  if has_flights and rng.chance(0.3) and @random_flight(edit rng, node) is some(event) {
+    return event
+  }
+
   if has_loads and rng.chance(0.3) and @random_early_return(edit rng, container) is some(event) {
     return event
   }
@@ -343,15 +375,10 @@ fn Cluster.random_event(self, edit rng: Rng, has_loads: Bool) -> Text {
 }
 
 // Plays a random history, and calls `check` after each event.
-fn random_history<E>(
-  seed: u64,
-  has_loads: Bool,
-  size: Size,
-  check: fn(Cluster) fails E,
-) -> Cluster {
+fn random_history<E>(seed: u64, mix: Mix, size: Size, check: fn(Cluster) fails E) -> Cluster {
   var rng = random.new(seed), cluster = Cluster(node_names)
   for _ in 0..size {
-    _ = cluster.play(cluster.random_event(edit rng, has_loads))
+    _ = cluster.play(cluster.random_event(edit rng, mix))
     check(cluster)
   }
 
@@ -370,7 +397,7 @@ fn Cluster.has_waits(self) -> Bool {
 
 test "random histories hand containers over many times" {
   deep = List.filled_by(20, seed => u64(seed)).count(seed => {
-    cluster = random_history(seed, false, history_size, _ => {})
+    cluster = random_history(seed, Mix {}, history_size, _ => {})
     cluster.nodes.any((_, node) => node.records.any((_, record) => record.sequence >= 5))
   })
 
@@ -387,7 +414,7 @@ fn Cluster.has_part_returned(self) -> Bool {
 test "random histories with loads often bring part of one back early" {
   reached = List.filled_by(20, seed => u64(seed)).count(seed => {
     var found = false
-    _ = random_history(seed, true, history_size, cluster => {
+    _ = random_history(seed, Mix { has_loads: true }, history_size, cluster => {
       found = found or cluster.has_part_returned()
     })
 
@@ -397,8 +424,39 @@ test "random histories with loads often bring part of one back early" {
   expect reached >= 10
 }
 
+// Those that are away while the node still waits on them, on a load or else alone.
+fn Cluster.awaited_but_away(self, node: Node, is_in_load: Bool) -> List<Text> {
+  load_containers.filter(container => {
+    @register.get(container) is some(:away(_))
+      and node.record(container).awaited_peer() is not none
+      and is_in_load == node.open_loads().any(open => open.containers.has(container))
+  })
+}
+
+test "random histories often land a container at a node that still waits on it" {
+  mix = Mix { has_loads: each(false, true), has_flights: true }
+  reached = List.filled_by(20, seed => u64(seed)).count(seed => {
+    var found = false, awaited = List<(Text, Text)>()
+    _ = random_history(seed, mix, history_size, cluster => {
+      for (name, container) in awaited {
+        found = found or cluster.nodes[name].record(container).state is :held
+      }
+
+      awaited = node_names.flat_map(name => {
+        cluster.awaited_but_away(cluster.nodes[name], mix.has_loads)
+          .map(container => (name, container))
+      })
+    })
+
+    found
+  })
+
+  expect reached >= 10
+}
+
 test "P8: a load's receiver has the same decision on all of it, or has none" (seed: u64) {
-  _ = random_history(seed, true, history_size, cluster => {
+  mix = Mix { has_loads: true, has_flights: each(false, true) }
+  _ = random_history(seed, mix, history_size, cluster => {
     for _, node in cluster.nodes {
       for _, load in node.sent_loads {
         verdicts = load.sequences.map((container, sequence) => {
@@ -411,17 +469,18 @@ test "P8: a load's receiver has the same decision on all of it, or has none" (se
   })
 }
 
-test "P5: each container has one responsible node, and at most one holder" (seed: u64) {
-  _ = random_history(seed, each(false, true), history_size, cluster => {
-    for container, _ in cluster.register {
-      expect cluster.nodes.count((_, node) => cluster.is_responsible(node, container)) == 1
-      expect cluster.holder_count(container) <= 1
+test "P5 and P9: one node is responsible unless it's away, and at most one holds it" (seed: u64) {
+  _ = random_history(seed, each(mixes), history_size, cluster => {
+    for container, whereabouts in cluster.register {
+      expected = if whereabouts is :here { 1 } else { 0 }
+      expect cluster.nodes.count((_, node) => cluster.is_responsible(node, container)) == expected
+      expect cluster.holder_count(container) <= expected
     }
   })
 }
 
 test "P6: a crash and a restart at any point keep the node's records" (seed: u64) {
-  _ = random_history(seed, each(false, true), history_size, cluster => {
+  _ = random_history(seed, each(mixes), history_size, cluster => {
     var after = copy cluster
     for name in node_names {
       _ = after.play("crash {name}\nrestart {name}")
@@ -456,7 +515,7 @@ fn Cluster.play_calm_round(edit self, edit rng: Rng) {
 }
 
 test "P7: once the network works, every wait ends with one holder" (seed: u64, size: u8) {
-  var cluster = random_history(seed, each(false, true), 6 * Int(size), _ => {})
+  var cluster = random_history(seed, each(mixes), 6 * Int(size), _ => {})
   var rng = random.new(seed)
   for name in node_names {
     _ = cluster.play("restart {name}")
@@ -467,14 +526,16 @@ test "P7: once the network works, every wait ends with one holder" (seed: u64, s
   cluster.play_calm_round(edit rng)
   cluster.play_calm_round(edit rng)
   expect not cluster.has_waits() and cluster.network.messages().is_empty()
-  for container, _ in cluster.register { expect cluster.holder_count(container) == 1 }
+  for container, whereabouts in cluster.register {
+    expect cluster.holder_count(container) == if whereabouts is :here { 1 } else { 0 }
+  }
 }
 
 test "every answer matches a plain model of the spec" (seed: u64) {
   var rng = random.new(seed), cluster = Cluster(node_names), plain = Model()
-  has_loads = each(false, true)
+  mix = each(mixes)
   for _ in 0..history_size {
-    event = cluster.random_event(edit rng, has_loads)
+    event = cluster.random_event(edit rng, mix)
     expect cluster.play(event) == plain.answer(event)
   }
 }

@@ -1,4 +1,4 @@
-// A slow, plain version of R1 to R25, written from the spec's words. It shares no code with the
+// A slow, plain version of R1 to R27, written from the spec's words. It shares no code with the
 // program, and takes only well-formed lines.
 
 data Entry {
@@ -23,6 +23,7 @@ data Flight { id: Int, from: Text, to: Text, kind: Text, about: Text }
 pub type Model {
   entries: Map<(Text, Text), Entry> = Map(),  // By container and node.
   added: List<Text> = [],
+  away: List<Text> = [],
   down: List<Text> = [],
   cut: List<(Text, Text)> = [],
   flights: List<Flight> = [],
@@ -63,15 +64,26 @@ fn Model.post(edit self, from: Text, to: Text, kind: Text, about: Text) -> Text 
 pub fn Model.answer(edit self, line: Str) -> Text {
   fields: List<Text> = line.words().map(word => copy word)
   needs_up: List<Text> = [
-    "add", "move", "offer", "accept", "refuse", "cancel", "show", "tick", "crash",
+    "add", "depart", "move", "offer", "accept", "refuse", "cancel", "show", "tick", "crash",
   ] + ["offer-load", "accept-load", "refuse-load", "cancel-load", "loads"]
   if needs_up.has(fields[0]) and @down.has(fields[1]) { return "no down\n" }
 
   match fields[..] {
     ["add", n, c] => {
-      if @added.has(c) { return "no exists\n" }
-      @added.push(c)
-      @store("added", n, c, Entry { state: "held" })
+      if @added.has(c) and not @away.has(c) { return "no exists\n" }
+      _ = @added.push_unique(c)
+      @away.retain(container => container != c)
+
+      // It goes on from the highest number that any node has seen for it.
+      seen =
+        @entries.map(((container, _), entry) => if container == c { entry.sequence } else { 0 })
+      @store("added", n, c, Entry { ..@entry(n, c), state: "held", sequence: seen.max() else 0 })
+    }
+    ["depart", n, c] => {
+      entry = @entry(n, c)
+      if entry.state != "held" { return "no {entry.state}\n" }
+      @away.push(c)
+      @store("departed", n, c, Entry { ..entry, state: "absent" })
     }
     ["move", n, c] => {
       state = @entry(n, c).state
@@ -234,6 +246,7 @@ fn Model.advance_timers(edit self, n: Text, ticks: Int) -> Text {
 // Every responsible node gets a line, so that a second one would show.
 fn Model.audit(self, c: Text) -> Text {
   if not @added.has(c) { return "no no-container\n" }
+  if @away.has(c) { return "no departed\n" }
 
   var lines = ""
   for (container, n), entry in @entries {
