@@ -138,12 +138,16 @@ const small_world_nodes: List<Text> = ["a", "b", "c"]
 
 // One container's records, and every message that was ever sent about it. Any of those may arrive
 // at any time, again or never, which covers every loss, delay, resend, split and crash.
-data World { records: Map<NodeName, Record>, sent: List<(NodeName, Outgoing)> = [] }
+data World {
+  records: Map<NodeName, Record>,
+  sent: List<(NodeName, Outgoing)> = [],
+  left_at: Sequence? = none,  // While the container is away.
+}
 
 // Two worlds have the same key if they differ only in the order of their messages.
 fn World.key(self) -> Text {
   states = @records.map((_, record) => "{record.state} {record.sequence} {record.decisions}")
-  "{states} {@sent.map(message => "{message}").sorted()}"
+  "{states} {@left_at is none} {@sent.map(message => "{message}").sorted()}"
 }
 
 fn World.after(self, name: NodeName, step: fn(edit Record) -> Outcome fails Refusal) -> World {
@@ -178,6 +182,21 @@ fn World.successors(self, max_offers: Number) -> List<World> {
   worlds
 }
 
+// Each departure or landing that can come next.
+fn World.flights(self) -> List<World> {
+  @records.filter_map((name, current) => {
+    var next = copy self
+    if next.left_at.take() is some(sequence) {
+      next.records[name].add(sequence)
+    } else {
+      next.records[name].depart() catch _ { return none }
+      next.left_at = current.sequence
+    }
+
+    next
+  })
+}
+
 // R17. A holder is always responsible, so one responsible node also means at most one holder.
 fn World.responsible_count(self) -> Int {
   @records.count((_, record) => match record.state {
@@ -188,22 +207,33 @@ fn World.responsible_count(self) -> Int {
   })
 }
 
-test "P5: one node is responsible in every state that three nodes reach in four offers" {
-  set_time_limit(120s)
+fn expect_custody_in_every_state(max_offers: Number, has_flights: Bool) {
   var start = World { records: Map.of(small_world_nodes, name => (name, Record.unmet())) }
   start.records["a"] = record_at(:held, 0)
 
   var seen = Set.of([start.key()]), unexplored: List<World> = [start], last_holders = Set<Text>()
   while unexplored.pop() is some(world) {
-    expect world.responsible_count() == 1
+    expect world.responsible_count() == if world.left_at is none { 1 } else { 0 }
     for name, record in world.records {
-      if record.state is :held and record.sequence == 4 { _ = last_holders.add(name) }
+      if record.state is :held and record.sequence == max_offers { _ = last_holders.add(name) }
     }
 
-    for next in world.successors(4) {
+    var successors = world.successors(max_offers)
+    if has_flights { successors += world.flights() }
+    for next in successors {
       if seen.add(next.key()) { unexplored.push(next) }
     }
   }
 
   expect last_holders.size == 3  // The search got as far as it should.
+}
+
+test "P5: one node is responsible in every state that three nodes reach in four offers" {
+  set_time_limit(120s)
+  expect_custody_in_every_state(4, has_flights: false)
+}
+
+test "P5 and P9 hold in every state that three nodes reach in three offers and any flights" {
+  set_time_limit(120s)
+  expect_custody_in_every_state(3, has_flights: true)
 }
