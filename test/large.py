@@ -118,13 +118,45 @@ def many_open_loads():
             f"\nopen {A} {name} {B} {state} {name}" for name in names)
 
 
+def many_flights():
+    """One container lands at each node in turn, and then many are away at once."""
+    for n in range(COUNT):
+        node = NODES[n % len(NODES)]
+        yield f"add {node} C\ndepart {node} C", f"added {node} C held 0\ndeparted {node} C absent 0"
+    for n in range(COUNT):
+        yield f"add {A} C{n}\ndepart {A} C{n}", f"added {A} C{n} held 0\ndeparted {A} C{n} absent 0"
+    for n in range(COUNT):
+        yield f"audit C{n}\nadd {B} C{n}", f"no departed\nadded {B} C{n} held 0"
+
+
+def many_loads_that_fly_home():
+    """Each full load's ACCEPTED is lost, and its containers land at the sender, which still waits."""
+    containers = [f"{n:016}" for n in range(100)]
+    for c in containers:
+        yield f"add {A} {c}", f"added {A} {c} held 0"
+    for seq in range(1, COUNT // 100 + 1):
+        offer, reply, name = 2 * seq - 1, 2 * seq, f"{seq:016}"
+        about = f"load {name} " + " ".join(f"{c} {seq}" for c in containers)
+        yield f"offer-load {A} {name} {B} {' '.join(containers)}", (
+            load_step(A, name, "offered", A, containers, f"frozen {seq} {B}")
+            + f"\nsend {offer} {A} {B} OFFER {about}")
+        yield f"deliver {offer}", load_step(A, name, "received", B, containers, f"pending {seq} {A}")
+        yield f"accept-load {B} {A} {name}\ndrop {reply}", (
+            load_step(A, name, "accepted", B, containers, f"held {seq}")
+            + f"\nsend {reply} {B} {A} ACCEPTED {about}\ndropped {reply}")
+        for c in containers:
+            yield f"depart {B} {c}", f"departed {B} {c} absent {seq}"
+            yield f"add {A} {c}", f"added {A} {c} held {seq}"
+        yield f"crash {A}\nrestart {A}\nloads {A}", f"crashed {A}\nrestarted {A}\nloads {A} 0"
+
+
 def long_lines():
     size = 20_000_000
     yield "#" + " x" * size + "\n" + " " * size + "tick" + "\t" * size + A, f"ticked {A}"
 
 
 for case in [many_handovers, many_waits, many_idle_records, many_finished_loads, many_full_loads,
-             many_open_loads, long_lines]:
+             many_open_loads, many_flights, many_loads_that_fly_home, long_lines]:
     events, answers = ("\n".join(lines) + "\n" for lines in zip(*case()))
     start = time.monotonic()
     run = subprocess.run(
