@@ -79,6 +79,27 @@ pub fn Cluster.answer(edit self, event: Event) -> Text {
   // P8.
   claim @keeps_loads_whole() by { sound_keeps_loads_whole(self) }
 
+  // P9.
+  claim @leaves_away_alone() by { sound_leaves_away_alone(self) }
+  claim every container: Container {
+    if @is_away(container) and not (old self).is_away(container) {
+      event is :at_node(name, :depart(departed))
+        and departed == container
+        and (old self).record(name, container).state is :held
+    }
+  }
+
+  // P10. Nothing else brings a container back, not even a crash.
+  claim every container: Container {
+    if (old self).is_away(container) {
+      if event is :at_node(name, :add(added)) and added == container and (old self).is_up(name) {
+        not is_no(result) and @is_here(container) and @record(name, container).state is :held
+      } else {
+        @is_away(container)
+      }
+    }
+  }
+
   @apply(event) catch failure {
     match failure {
       Refusal(refusal) => "no {refusal.reason}\n"
@@ -131,6 +152,7 @@ fn Cluster.act(edit self, name: NodeName, action: Action) -> Text {
   claim if succeeds { switches(old self, :at_node(name, action), self) }
   claim if succeeds { not is_no(result) }
 
+  prove every container: Container { @has_custodian(container) } by { sound_facts(self, container) }
   edit node = @nodes[name]
   if not node.is_up { fail Refusal.down }
 

@@ -1,5 +1,5 @@
-// For claims: P5, and the invariant that makes it hold for any number of nodes, containers and
-// events.
+// For claims: P5 and P9, and the invariant that makes them hold for any number of nodes, containers
+// and events.
 part of clusters
 
 // R17.
@@ -13,10 +13,10 @@ spec fn Cluster.answers_for(self, name: NodeName, container: Container) -> Bool 
   }
 }
 
-// P5. Each added container has exactly one responsible node, and no container has two holders.
+// P5. Each container that's here has exactly one responsible node, and none has two holders.
 spec fn Cluster.keeps_custody(self) -> Bool {
   every container: Container {
-    (not @register.has(container)
+    (not @is_here(container)
         or any name: NodeName { @nodes.has(name) and @answers_for(name, container) })
       and every one: NodeName {
         every other: NodeName {
@@ -26,6 +26,27 @@ spec fn Cluster.keeps_custody(self) -> Bool {
                 and @record(other, container).state is :held))
         }
       }
+  }
+}
+
+// P9. No node answers for a container that's away, or may move it or offer it, alone or in a load.
+spec fn Cluster.leaves_away_alone(self) -> Bool {
+  every container: Container {
+    every name: NodeName {
+      if @is_away(container) {
+        not @answers_for(name, container) and every action: Action {
+          if handles(action, container) { not @allows_action(name, action) }
+        }
+      }
+    }
+  }
+}
+
+spec fn handles(action: Action, container: Container) -> Bool {
+  match action {
+    :move(named) | :offer(named, _) | :depart(named) => named == container
+    :offer_load(_, _, containers) => containers.has(container)
+    else => false
   }
 }
 
@@ -45,12 +66,15 @@ spec fn Cluster.is_sound_for(self, container: Container) -> Bool {
     and @has_known_peers(container)
 }
 
-// Some node answers for a container that was added, and no node has met one that wasn't.
+// Some node answers for a container that's here, and no node has met one that was never added.
+// None answers for one that's away, and it left at its highest sequence.
 spec fn Cluster.has_custodian(self, container: Container) -> Bool {
-  if @register.has(container) {
-    any name: NodeName { @answers_for(name, container) }
-  } else {
-    every name: NodeName { rules.starts_as(@record(name, container), :absent) }
+  match @register.get(container) {
+    some(:here) => any name: NodeName { @answers_for(name, container) }
+    some(:away(left_at)) => every name: NodeName {
+      not @answers_for(name, container) and @record(name, container).sequence <= left_at
+    }
+    none => every name: NodeName { rules.starts_as(@record(name, container), :absent) }
   }
 }
 
@@ -214,4 +238,19 @@ pub proof fn pending_offer_can_be_decided(
     prove identical(cluster.arrival(name, id), some(load))
     unfold cluster.is_in_step(load)
   }
+}
+
+// Why a landing can take the place of any record (R27): while a container is away, no offer of it
+// is pending, and any offer that's still awaited has been accepted.
+proof fn landing_loses_no_offer(cluster: Cluster, name: NodeName, container: Container) {
+  spec record = cluster.record(name, container)
+
+  require cluster.is_sound_for(container), cluster.is_away(container)
+
+  claim record.state is not :pending(_)
+  claim if record.state is :frozen(peer) | :recalling(peer) {
+    cluster.record(peer, container).decisions.get(record.sequence)?.verdict == :accept
+  }
+
+  unfold cluster.is_sound_for(container)
 }

@@ -7,6 +7,15 @@ proof fn sound_keeps_custody(cluster: Cluster) {
   claim cluster.keeps_custody()
 }
 
+proof fn sound_leaves_away_alone(cluster: Cluster) {
+  require cluster.is_sound()
+  claim cluster.leaves_away_alone()
+
+  prove every container: Container { cluster.has_custodian(container) } by {
+    sound_facts(cluster, container)
+  }
+}
+
 // The parts of `is_sound` that rule out the driver's panics.
 proof fn sound_facts(cluster: Cluster, container: Container) {
   require cluster.is_sound()
@@ -36,7 +45,7 @@ spec fn steps_for(
   container: Container,
   outcome: Outcome,
 ) -> Bool {
-  after.register.has(container) == before.register.has(container)
+  after.register.get(container) == before.register.get(container)
     and (every other: NodeName {
       other == name or identical(after.record(other, container), before.record(other, container))
     })
@@ -225,9 +234,7 @@ proof fn delivery_is_sound(
 }
 
 proof fn add_is_sound(before: Cluster, name: NodeName, container: Container, after: Cluster) {
-  require before.is_sound_for(container),
-    same_nodes(before, after),
-    not before.register.has(container)
+  require before.is_sound_for(container), same_nodes(before, after), not before.is_here(container)
   require adds(before, name, container, after)
   claim stays_sound(before, after, container)
 
@@ -239,11 +246,28 @@ proof fn add_is_sound(before: Cluster, name: NodeName, container: Container, aft
   prove after.has_true_messages(container)
 }
 
+proof fn depart_is_sound(before: Cluster, name: NodeName, container: Container, after: Cluster) {
+  require before.is_sound_for(container), same_nodes(before, after)
+  require before.record(name, container).state is :held, departs(before, name, container, after)
+  claim stays_sound(before, after, container)
+
+  unfold before.is_sound_for(container)
+  prove before.answers_for(name, container)
+  prove every other: NodeName { not after.answers_for(other, container) }
+  prove after.has_custodian(container)
+  prove after.has_one_leader(container)
+  prove after.has_live_offers(container)
+  prove after.has_willing_peers(container)
+  prove keeps_offers_live(before, after, container)
+  prove after.has_true_messages(container)
+  prove after.has_known_peers(container)
+}
+
 // Covers a container whose records an event leaves alone, though it may lose or resend its
 // messages.
 proof fn rest_is_sound(before: Cluster, container: Container, after: Cluster) {
   require before.is_sound_for(container), same_nodes(before, after)
-  require after.register.has(container) == before.register.has(container)
+  require after.register.get(container) == before.register.get(container)
   require every name: NodeName {
     identical(after.record(name, container), before.record(name, container))
   }
@@ -285,6 +309,8 @@ proof fn event_is_sound_for(before: Cluster, event: Event, container: Container,
 
   if event is :at_node(name, :add(added)) and added == container {
     add_is_sound(before, name, container, after)
+  } else if event is :at_node(name, :depart(departed)) and departed == container {
+    depart_is_sound(before, name, container, after)
   } else if event is :at_node(name, :offer(offered, target)) and offered == container {
     prove every outcome: Outcome {
       if rules.offers(

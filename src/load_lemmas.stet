@@ -109,7 +109,7 @@ proof fn action_moves_stage(
   spec was = stage(before.record(name, container), sequence)
   spec now = stage(after.record(name, container), sequence)
 
-  require before.has_custodian(container),
+  require before.is_sound_for(container),
     before.allows_action(actor, action),
     follows_action(before, actor, action, after)
 
@@ -122,6 +122,12 @@ proof fn action_moves_stage(
   cases action
   if actor != name {
     prove identical(after.record(name, container), before.record(name, container))
+  } else if action is :add(_) {
+    if before.is_away(container) {
+      landing_loses_no_offer(before, name, container)
+    } else {
+      prove before.has_custodian(container) by { unfold before.is_sound_for(container) }
+    }
   } else if action is :offer_load(_, _, containers) {
     cases containers.has(container)
   } else if action is :decide_load(id, _) {
@@ -525,6 +531,7 @@ proof fn cancel_load_is_sound(
   if load.sequences.get(container) is some(sequence)
       and rules.may_cancel(before.record(name, container), sequence)
       and outcome.outcomes.get(container) is some(own) {
+    prove own.sent == Outgoing { to: load.receiver, kind: :cancel, sequence }
     cancel_is_sound(before, name, container, own, after)
   } else {
     rest_is_sound(before, container, after)
