@@ -203,6 +203,8 @@ pub proof fn no_wait_is_stuck(
 
   prove cluster.is_sound_for(container)
   unfold cluster.is_sound_for(container)
+
+  // Until the offer is decided, its sender answers for the container, so the peer can't hold it.
   prove cluster.record(resent.to, container).decisions.has(resent.sequence)
     or cluster.answers_for(name, container)
 }
@@ -251,6 +253,4 @@ proof fn landing_loses_no_offer(cluster: Cluster, name: NodeName, container: Con
   claim if record.state is :frozen(peer) | :recalling(peer) {
     cluster.record(peer, container).decisions.get(record.sequence)?.verdict == :accept
   }
-
-  unfold cluster.is_sound_for(container)
 }

@@ -11,9 +11,7 @@ proof fn sound_leaves_away_alone(cluster: Cluster) {
   require cluster.is_sound()
   claim cluster.leaves_away_alone()
 
-  prove every container: Container { cluster.has_custodian(container) } by {
-    sound_facts(cluster, container)
-  }
+  prove every container: Container { cluster.has_custodian(container) }
 }
 
 // The parts of `is_sound` that rule out the driver's panics.
@@ -154,7 +152,6 @@ proof fn decide_is_sound(
   require steps_for(before, after, name, container, outcome)
   claim stays_sound(before, after, container)
 
-  unfold before.is_sound_for(container)
   prove outcome.sent is some(sent) and before.has_node(sent.to)
   prove before.has_node(name)
   prove every _, decision in after.record(name, container).decisions {
@@ -179,7 +176,6 @@ proof fn decide_is_sound(
   prove after.has_willing_peers(container)
   prove keeps_offers_live(before, after, container)
   prove after.has_true_messages(container)
-  prove after.has_known_peers(container)
 }
 
 proof fn delivery_is_sound(
@@ -251,13 +247,9 @@ proof fn depart_is_sound(before: Cluster, name: NodeName, container: Container, 
   require before.record(name, container).state is :held, departs(before, name, container, after)
   claim stays_sound(before, after, container)
 
-  unfold before.is_sound_for(container)
   prove before.answers_for(name, container)
   prove every other: NodeName { not after.answers_for(other, container) }
   prove after.has_custodian(container)
-  prove after.has_one_leader(container)
-  prove after.has_live_offers(container)
-  prove after.has_willing_peers(container)
   prove keeps_offers_live(before, after, container)
   prove after.has_true_messages(container)
   prove after.has_known_peers(container)
@@ -402,7 +394,6 @@ proof fn event_is_sound_for(before: Cluster, event: Event, container: Container,
       and before.network.message(id) is some(message)
       and message.subject is :load(load) {
     removed: Number? = if event is :deliver(_) { id } else { none }
-    prove before.has_true_subject(message) by { unfold before.has_true_subjects() }
     load_stays_in_step(before, event, after, load)
     prove every outcome: LoadOutcome {
       if steps_load(before, after, message.to, outcome, removed)
