@@ -29,6 +29,15 @@ A load takes the same four events, however many containers it has:
     released ramp C1 absent 1
     released ramp C2 absent 1
 
+A container that flies out is away until it's added again, at any node. It keeps the sequence that it
+left at, so a late message from before the flight can't be taken for a new one:
+
+    $ printf '%s\n' 'add shed C1' 'offer shed C1 ramp' 'deliver 1' 'accept ramp C1 1' \
+        'depart ramp C1' 'audit C1' 'add import C1' | tmp/main ramp shed import | tail -3
+    departed ramp C1 absent 1
+    no departed
+    added import C1 held 1
+
 The state machine is in src/records.stet. The spec's offer, decide and receive functions are methods of
 `Record`, which give their new record by editing it in place. src/nodes.stet adds timers and crashes,
 and src/node_loads.stet takes a record's step for each container of a load. src/arrivals.stet has the
@@ -36,26 +45,31 @@ loads that a node has been offered, src/networks.stet the messages in flight, an
 the driver.
 
 Seven files are only for proofs. src/rules.stet restates the rules for a record, src/load_rules.stet
-those for a load, and src/event_rules.stet those for an event. src/custody.stet states P5 and the
-invariant behind it, and src/whole_loads.stet does the same for P8. src/custody_lemmas.stet and
+those for a load, and src/event_rules.stet those for an event. src/custody.stet states P5, P9 and the
+invariant behind them, and src/whole_loads.stet does the same for P8. src/custody_lemmas.stet and
 src/load_lemmas.stet prove that those rules keep them.
 
 ## What's proved
 Of the driver that main calls (`Cluster.answer`), for any number of nodes, containers and events, with
-loads and single offers mixed in any way:
-- **P5.** After every event, each added container has exactly one responsible node, and at most one node
-  has it held. That covers any order, loss and repeat of messages, and any splits and crashes. `audit`
-  always finds that node.
+loads, single offers, departures and landings mixed in any way:
+- **P5.** After every event, each added container that isn't away has exactly one responsible node, and
+  at most one node has it held. That covers any order, loss and repeat of messages, even ones from before
+  a flight, and any splits and crashes. `audit` always finds that node.
 - **P8.** After every event, the receiver of each load has the same decision on all of its containers,
   or has a decision on none.
+- **P9.** A container becomes away only by a `depart` at the node that holds it. While it's away, no node
+  is responsible for it, or may move it, offer it or put it in a load. No offer of it is pending then,
+  and any that's still awaited has been accepted.
+- **P10.** `add` of a container that's away succeeds at any node that's up, and that node then holds it.
+  No other event brings it back, not even a crash or a restart.
 - An event is answered with `no` exactly when its rule refuses it, and then nothing changes. So `move`
   succeeds exactly when the node is up and holds the container, and one container of a load can't be
   accepted, refused or cancelled alone.
-- An add, or a single offer, decision, cancel or delivery, changes the one record that it's about just
-  as R3 and R5 to R12 say, and no other record. An event on a load changes just its containers' records,
-  as R19 to R22 say. Just the message that the rule names goes into flight, to the node that it names.
-  A message about a load names all of it. A message stays in flight, unchanged, until it's delivered or
-  dropped.
+- An add, a departure, or a single offer, decision, cancel or delivery, changes the one record that it's
+  about just as R3, R5 to R12, R26 and R27 say, and no other record. An event on a load changes just its
+  containers' records, as R19 to R22 say. Just the message that the rule names goes into flight, to the
+  node that it names. A message about a load names all of it. A message stays in flight, unchanged, until
+  it's delivered or dropped.
 - No event lowers a sequence, or changes or removes a stored decision, even once the container has left.
 - **P6.** A crash, a restart or a tick changes no record, and loses no load or used name. Whatever a
   restart or a tick sends is the OFFER or CANCEL of one of that node's waits, to its peer. If that wait
@@ -91,9 +105,9 @@ Answers have no other way out.
 A run sends at most 999999999999998 messages, and a sorted map holds 2^48 entries. One more would panic.
 
 ## What's only tested
-- **P7** (every wait ends once the network works): on random histories, with loads and without. Those
-  check P5, P6 and P8 again, and P5 is also checked in every state that three nodes and one container
-  can reach in four offers.
+- **P7** (every wait ends once the network works): on random histories, with and without loads and
+  flights. Those check P5, P6, P8 and P9's lack of a holder again. P5 is also checked in every state that
+  three nodes and one container can reach in four offers, or in two offers and any number of flights.
 - When resends happen, in what order, and that none is left out.
 - The text of an answer, including which reason a `no` gives, what `net` and `loads` list, the order of
   a load's containers, and that IDs count up from 1. These and the resends are tested by the owner's
@@ -102,5 +116,6 @@ A run sends at most 999999999999998 messages, and a sorted map holds 2^48 entrie
   its answer: by examples, and by trying every byte in each kind of field.
 - That a full disk is noticed and reported: by test/run.sh.
 - Size: test/large.py runs 64 nodes through 200,000 handovers of one container, 200,000 waits at once,
-  100,000 loads one after another and as many at once, 2,000 loads of 100 containers, and lines of
-  40 MB. Each takes about a second or less. That's also the check that finished loads slow nothing down.
+  100,000 loads one after another and as many at once, 2,000 loads of 100 containers, 200,000 flights of
+  one container, 200,000 containers away at once, and lines of 40 MB. Each takes about a second or less.
+  That's also the check that finished loads slow nothing down.
