@@ -50,56 +50,59 @@ invariant behind them, and src/whole_loads.stet does the same for P8. src/custod
 src/load_lemmas.stet prove that those rules keep them.
 
 ## What's proved
-Of the driver that main calls (`Cluster.answer`), for any number of nodes, containers and events, with
-loads, single offers, departures and landings mixed in any way:
-- **P5.** After every event, each added container that isn't away has exactly one responsible node, and
-  at most one node has it held. That covers any order, loss and repeat of messages, even ones from before
-  a flight, and any splits and crashes. `audit` always finds that node.
-- **P8.** After every event, the receiver of each load has the same decision on all of its containers,
-  or has a decision on none.
+A node keeps a *record* of each container. It's *waiting* from when it offers the container until it
+learns the outcome. It's *responsible* while it holds the container, or is waiting on an offer that
+hasn't been accepted. The P and R numbers are SPEC.md's.
+
+The proofs cover what an event does to the nodes and the network, and whether its answer is a `no`.
+Reading the event and printing the rest of its answer are only tested. That includes the node that
+`audit` prints and the state that `show` prints.
+
+These hold for any number of nodes, containers and events, with loads, single offers, departures and
+landings mixed in any way. They hold under any splits and crashes, and any order, loss and repeat of
+messages, even ones from before a flight:
+- **P5.** Each added container that isn't away has exactly one responsible node, and at most one node
+  holds it. The search that `audit` uses always finds the responsible one.
+- **P8.** A load's receiver has the same decision on all of its containers, or has a decision on none.
 - **P9.** A container becomes away only by a `depart` at the node that holds it. While it's away, no node
-  is responsible for it, or may move it, offer it or put it in a load. No offer of it is pending then,
-  and any that's still awaited has been accepted.
+  is responsible for it, or may move it, offer it or put it in a load. No offer of it is pending then.
+  An earlier sender may still be waiting, but only on an offer that has been accepted.
 - **P10.** `add` of a container that's away succeeds at any node that's up, and that node then holds it.
   No other event brings it back, not even a crash or a restart.
+- **P6.** A `crash`, `restart` or `tick` changes no record, and loses no load or used load name. Crashes
+  are simulated: nothing is kept once the program exits.
 - An event is answered with `no` exactly when its rule refuses it, and then nothing changes. So `move`
   succeeds exactly when the node is up and holds the container, and one container of a load can't be
   accepted, refused or cancelled alone.
-- An add, a departure, or a single offer, decision, cancel or delivery, changes the one record that it's
-  about just as R3, R5 to R12, R26 and R27 say, and no other record. An event on a load changes just its
-  containers' records, as R19 to R22 say. Just the message that the rule names goes into flight, to the
-  node that it names. A message about a load names all of it. A message stays in flight, unchanged, until
-  it's delivered or dropped.
+- An event changes only one node's records of the containers that it's about, just as R3, R5 to R12,
+  R19 to R22, R26 and R27 say. It sends just the message that those rules name, to the node they name.
+- A message about a load names all of it. A message stays in flight, unchanged, until it's delivered or
+  dropped.
 - No event lowers a sequence, or changes or removes a stored decision, even once the container has left.
-- **P6.** A crash, a restart or a tick changes no record, and loses no load or used name. Whatever a
-  restart or a tick sends is the OFFER or CANCEL of one of that node's waits, to its peer. If that wait
-  is on a load, it's sent for the whole load.
+- A restart or a tick sends nothing but the OFFER or CANCEL for what that node is still waiting on, to
+  the node that it made the offer to.
 - Only `crash` and `restart` change whether a node is up, only `split` and `heal` change a link, and
   each changes just the one that it names.
 - Answering an event doesn't panic, but for the limits under "Checked at run time".
 
-Of a record's offer, decide and receive functions, for any record and any message:
+These hold for any one record, whatever message reaches it:
 - **P1.** An offer is allowed exactly when it's to another node, the container is held and its sequence
   is below the limit. It freezes the container under the next number. Otherwise nothing changes.
-- **P2.** Accepting or refusing is allowed exactly when that verdict is already stored, or none is and
-  the offer is pending. The verdict is then stored. A `no`, or a repeat, leaves the record as it was.
-- **P3.** A message gives a container back exactly when it's the peer's REFUSED for the very offer that
-  the record is waiting on. No message changes a held record, or stores an acceptance.
+- **P2.** Accepting or refusing is allowed exactly when it repeats the stored decision, or there's none
+  and the offer is pending. The decision is then stored. A `no`, or a repeat, leaves the record as it was.
+- **P3.** A message gives a container back exactly when it's the receiver's REFUSED for the very offer
+  that the sender is waiting on. No message takes a container from its holder, or accepts one for a node.
 - **P4.** Receiving never lowers the sequence. Neither receiving nor deciding changes or removes a
   stored decision, and each decision that they send is stored.
 
-Toward **P7**, which as a whole is only tested:
-- A node has a timer for each record that waits on a single offer, and for each load that some record
-  still waits on. It has no others.
-- After any history, if a waiting record's resend reaches its peer, the peer either sends back a
-  decision on that offer, or has it pending. The driver lets a node that's up decide any pending offer
-  either way, alone or else with its load.
+**P7** says that every wait ends once the network works. That's only tested, as is the firing of
+timers. These parts of it are proved:
+- A node has a timer for each single offer and each load that it's still waiting on, and no others.
+- If a resend arrives, its receiver either sends back a decision on that offer, or has it pending.
+- A node that's up can accept or refuse any pending offer, alone or else with its load.
 
-The driver's proofs begin at an event that has been read, and end at the records, the messages in flight
-and whether the answer begins with `no`.
-
-Of main: if the library that writes the answers reports a failure, the exit code is 1, and never 0 or 2.
-Answers have no other way out.
+If the library that writes the answers reports a failure, the program exits 1, and never 0 or 2. Nothing
+else writes to standard output. A closed pipe isn't reported, and ends the program with 141.
 
 ## Checked at run time
 A run sends at most 999999999999998 messages, and a sorted map holds 2^48 entries. One more would panic.
