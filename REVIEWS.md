@@ -30,3 +30,35 @@ corrected:
 - "`audit` always finds that node": the search is proved, but the name that's printed isn't. A copy that
   always prints `nobody` still passes every proof.
 - "The exit code is 1" for lost output left out a closed pipe, which gives 141.
+
+## 2027-01-06, at 7435f80 (a second look, where the first didn't go)
+**No bug found.**
+
+Tried, on the built program:
+- Crowded runs: 40 histories, 5.4 million events in all, against a new throwaway model of SPEC.md. They
+  had up to 64 nodes, 19,000 messages in flight, and thousands of waits and loads at one node, ended in
+  random order. Names had up to 16 characters, with long shared prefixes. Every answer matched, and once
+  the network worked, every wait ended (P7).
+- P7 from each of the 29,805 states, timers aside, that two nodes and two containers reach in two offers
+  or loads and any flights. Every message in flight was dropped first, so the timers had to recover.
+  The searches with a third node and a third offer were stopped unfinished, with nothing found.
+- Input: a line or a CRLF across the edge of a read, a line of 4.4 GB, a fault on line 4,400,000,001,
+  names such as `no`, `load` and `OFFER`, and a file that grows, is emptied or is replaced while it's read.
+- Surroundings: a terminal's Ctrl-D and hang-up, a reset socket, signals, interrupted reads and writes, a
+  limit on the output file's size, and a standard error that's full, closed or shared with the output.
+- Cost: 20 million resends, refusals and other events that keep nothing stayed at 13 MB. Patterned names
+  slowed nothing down, and nor did having once had 400,000 loads open.
+
+The two limits that no run can reach were tried in a scratch copy whose counters start near them.
+`no exhausted` is right alone, in a load and after a landing. Message 999999999999998 is sent, and the
+next panics with 101.
+
+For the owner to decide, beside the three points above:
+1. **The program asks the system for 48 random bytes as it starts,** though Reach says that it touches no
+   randomness. Stet's runtime does that, not this project's code, and no answer varied. Where the system
+   refuses (`strace -e inject=getrandom:error=EPERM tmp/main a b`), it exits 101 before reading anything.
+2. **Running out of memory exits 102,** with several lines on standard error. Failures doesn't list that.
+   The answers printed until then ended on a whole line.
+3. **A file that's emptied while it's read counts as ended,** as could happen when a log is rotated. That's
+   a way to reach the earlier point 3: the half-read line was answered, and the run exited 0. A hang-up
+   or a reset socket exits 1, and the half-read line has no effect.
