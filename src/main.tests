@@ -993,3 +993,266 @@ test "example: a departure from an unknown node" with scenarios {
     fault: "line 2: unknown-node",
   )
 }
+
+test "example: a landing ends a wait, and late messages don't answer the next offer"
+    with scenarios {
+  expect_transcript(
+    "ramp shed",
+    """
+      > add shed C1
+      added shed C1 held 0
+      > offer shed C1 ramp
+      offered shed C1 frozen 1 ramp
+      send 1 shed ramp OFFER C1 1
+      > copy 1
+      received ramp C1 pending 1 shed
+      > accept ramp C1 1
+      accepted ramp C1 held 1
+      send 2 ramp shed ACCEPTED C1 1
+      > depart ramp C1
+      departed ramp C1 absent 1
+      > add shed C1
+      added shed C1 held 1
+      > tick shed
+      ticked shed
+      > tick shed
+      ticked shed
+      > tick shed
+      ticked shed
+      > offer shed C1 ramp
+      offered shed C1 frozen 2 ramp
+      send 3 shed ramp OFFER C1 2
+      > deliver 2
+      ignored shed C1 frozen 2 ramp
+      > deliver 1
+      replayed ramp C1 absent 1
+      send 4 ramp shed ACCEPTED C1 1
+      > deliver 3
+      received ramp C1 pending 2 shed
+      > audit C1
+      responsible C1 shed
+      """,
+  )
+}
+
+test "example: a load's wait ends when its last container lands at the sender" with scenarios {
+  expect_transcript(
+    "ramp shed",
+    """
+      > add shed C1
+      added shed C1 held 0
+      > add shed C2
+      added shed C2 held 0
+      > offer-load shed T1 ramp C1 C2
+      load shed T1 2
+      offered shed C1 frozen 1 ramp
+      offered shed C2 frozen 1 ramp
+      send 1 shed ramp OFFER load T1 C1 1 C2 1
+      > deliver 1
+      load shed T1 2
+      received ramp C1 pending 1 shed
+      received ramp C2 pending 1 shed
+      > accept-load ramp shed T1
+      load shed T1 2
+      accepted ramp C1 held 1
+      accepted ramp C2 held 1
+      send 2 ramp shed ACCEPTED load T1 C1 1 C2 1
+      > depart ramp C1
+      departed ramp C1 absent 1
+      > add shed C1
+      added shed C1 held 1
+      > loads shed
+      loads shed 1
+      open shed T1 ramp frozen C2
+      > tick shed
+      ticked shed
+      > tick shed
+      ticked shed
+      > tick shed
+      ticked shed
+      send 3 shed ramp OFFER load T1 C1 1 C2 1
+      > depart ramp C2
+      departed ramp C2 absent 1
+      > add shed C2
+      added shed C2 held 1
+      > loads shed
+      loads shed 0
+      > cancel-load shed T1
+      no no-offer
+      > crash shed
+      crashed shed
+      > restart shed
+      restarted shed
+      > deliver 2
+      load shed T1 2
+      ignored shed C1 held 1
+      ignored shed C2 held 1
+      """,
+  )
+}
+
+test "example: cancelling a load can't bring back a container that has flown" with scenarios {
+  expect_transcript(
+    "ramp shed",
+    """
+      > add shed C1
+      added shed C1 held 0
+      > add shed C2
+      added shed C2 held 0
+      > offer-load shed T1 ramp C1 C2
+      load shed T1 2
+      offered shed C1 frozen 1 ramp
+      offered shed C2 frozen 1 ramp
+      send 1 shed ramp OFFER load T1 C1 1 C2 1
+      > deliver 1
+      load shed T1 2
+      received ramp C1 pending 1 shed
+      received ramp C2 pending 1 shed
+      > accept-load ramp shed T1
+      load shed T1 2
+      accepted ramp C1 held 1
+      accepted ramp C2 held 1
+      send 2 ramp shed ACCEPTED load T1 C1 1 C2 1
+      > depart ramp C1
+      departed ramp C1 absent 1
+      > drop 2
+      dropped 2
+      > loads shed
+      loads shed 1
+      open shed T1 ramp frozen C1 C2
+      > cancel-load shed T1
+      load shed T1 2
+      cancelling shed C1 recalling 1 ramp
+      cancelling shed C2 recalling 1 ramp
+      send 3 shed ramp CANCEL load T1 C1 1 C2 1
+      > audit C1
+      no departed
+      > deliver 3
+      load shed T1 2
+      replayed ramp C1 absent 1
+      replayed ramp C2 held 1
+      send 4 ramp shed ACCEPTED load T1 C1 1 C2 1
+      > loads ramp
+      loads ramp 0
+      > deliver 4
+      load shed T1 2
+      released shed C1 absent 1
+      released shed C2 absent 1
+      > audit C1
+      no departed
+      """,
+  )
+}
+
+test "example: a refusal still stands where the container lands" with scenarios {
+  expect_transcript(
+    "ramp shed",
+    """
+      > add ramp C1
+      added ramp C1 held 0
+      > offer ramp C1 shed
+      offered ramp C1 frozen 1 shed
+      send 1 ramp shed OFFER C1 1
+      > deliver 1
+      received shed C1 pending 1 ramp
+      > refuse shed C1 1
+      refused shed C1 absent 1
+      send 2 shed ramp REFUSED C1 1
+      > copy 2
+      returned ramp C1 held 1
+      > depart ramp C1
+      departed ramp C1 absent 1
+      > add shed C1
+      added shed C1 held 1
+      > deliver 2
+      ignored ramp C1 absent 1
+      > accept shed C1 1
+      no decided
+      > refuse shed C1 1
+      repeated shed C1 held 1
+      send 3 shed ramp REFUSED C1 1
+      > audit C1
+      responsible C1 shed
+      """,
+  )
+}
+
+test "example: an offer back is cancelled before it arrives" with scenarios {
+  expect_transcript(
+    "ramp shed",
+    """
+      > add ramp C1
+      added ramp C1 held 0
+      > offer ramp C1 shed
+      offered ramp C1 frozen 1 shed
+      send 1 ramp shed OFFER C1 1
+      > deliver 1
+      received shed C1 pending 1 ramp
+      > accept shed C1 1
+      accepted shed C1 held 1
+      send 2 shed ramp ACCEPTED C1 1
+      > offer shed C1 ramp
+      offered shed C1 frozen 2 ramp
+      send 3 shed ramp OFFER C1 2
+      > tick shed
+      ticked shed
+      > tick shed
+      ticked shed
+      > cancel shed C1 2
+      cancelling shed C1 recalling 2 ramp
+      send 4 shed ramp CANCEL C1 2
+      > tick shed
+      ticked shed
+      > tick shed
+      ticked shed
+      > tick shed
+      ticked shed
+      send 5 shed ramp CANCEL C1 2
+      > deliver 5
+      withdrawn ramp C1 absent 2
+      send 6 ramp shed REFUSED C1 2
+      > tick ramp
+      ticked ramp
+      > tick ramp
+      ticked ramp
+      > tick ramp
+      ticked ramp
+      > deliver 6
+      returned shed C1 held 2
+      """,
+  )
+}
+
+test "example: a load may have a container's name, and its sender has to be a node" with scenarios {
+  expect_transcript(
+    "ramp shed",
+    """
+      > add ramp C1
+      added ramp C1 held 0
+      > offer-load ramp C1 shed C1
+      load ramp C1 1
+      offered ramp C1 frozen 1 shed
+      send 1 ramp shed OFFER load C1 C1 1
+      > deliver 1
+      load ramp C1 1
+      received shed C1 pending 1 ramp
+      > accept shed C1 1
+      no in-load ramp C1
+      > accept-load shed gate C1
+      > net
+      """,
+    fault: "line 5: unknown-node",
+  )
+}
+
+test "example: a last line that's cut short is acted on as it stands" with scenarios {
+  with_tool(() => {
+    input = " add\tramp  C1 \r\n\t# a comment\r\n\r\nadd ramp C12\r\ndepart ramp C1"
+    stdout = "added ramp C1 held 0\nadded ramp C12 held 0\ndeparted ramp C1 absent 0\n"
+    expect run_command("ramp shed", input: input) == CommandResult { stdout }
+  })
+}
+
+test "example: a node is named twice" with scenarios {
+  expect_transcript("ramp shed ramp", "> net", fault: "arguments: malformed")
+}
