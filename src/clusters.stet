@@ -1,5 +1,6 @@
 // The driver: it gives each event to a node or to the network, and carries messages between them.
-part custody, custody_lemmas, event_rules, load_lemmas, whole_loads
+part custody, event_rules, whole_loads
+part custody_lemmas, load_lemmas, load_step_lemmas, step_lemmas, wait_lemmas
 
 import sorted
 import ./answers { flight_lines, is_no, load_lines, message_line, open_lines, view_line }

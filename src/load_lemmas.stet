@@ -1,4 +1,4 @@
-// The proof that every event keeps each load whole.
+// The proof that every event keeps each load whole (P8).
 part of clusters
 
 // An event that can move offers on to a later stage: where it happens, which offers, and how far.
@@ -447,175 +447,4 @@ proof fn sound_keeps_loads_whole(cluster: Cluster) {
   prove every _, node in cluster.nodes {
     every _, load in node.sent_loads { cluster.was_offered(load) and cluster.is_in_step(load) }
   }
-}
-
-// The rest show that a step on a load is, for each of its containers, a step that's sound.
-
-proof fn offer_load_is_sound(
-  before: Cluster,
-  name: NodeName,
-  load_name: LoadName,
-  target: NodeName,
-  containers: Manifest,
-  outcome: LoadOutcome,
-  container: Container,
-  after: Cluster,
-) {
-  require before.is_sound_for(container), same_nodes(before, after), before.has_node(target)
-  require steps_load(before, after, name, outcome, none)
-  require load_rules.may_offer(before.nodes[name], load_name, target, containers)
-  require load_rules.offers(
-    before.nodes[name],
-    load_name,
-    target,
-    containers,
-    after.nodes[name],
-    outcome,
-  )
-  claim stays_sound(before, after, container)
-
-  if containers.has(container) and outcome.outcomes.get(container) is some(own) {
-    offer_is_sound(before, name, container, target, own, after)
-  } else {
-    rest_is_sound(before, container, after)
-  }
-}
-
-proof fn decide_load_is_sound(
-  before: Cluster,
-  name: NodeName,
-  id: LoadId,
-  verdict: Verdict,
-  outcome: LoadOutcome,
-  container: Container,
-  after: Cluster,
-) {
-  require before.is_sound_for(container), before.has_true_arrivals(), same_nodes(before, after)
-  require steps_load(before, after, name, outcome, none)
-  require load_rules.may_decide(before.nodes[name], id, verdict)
-  require load_rules.decides(before.nodes[name], id, verdict, after.nodes[name], outcome)
-  claim stays_sound(before, after, container)
-
-  if before.arrival(name, id) is some(load)
-      and load.sequences.get(container) is some(sequence)
-      and outcome.outcomes.get(container) is some(own) {
-    prove before.has_node(load.sender)
-    prove after.may_send(name, container, Outgoing {
-      to: load.sender,
-      kind: rules.announcing(verdict),
-      sequence,
-    })
-
-    decide_is_sound(before, name, container, sequence, verdict, own, after)
-  } else {
-    rest_is_sound(before, container, after)
-  }
-}
-
-proof fn cancel_load_is_sound(
-  before: Cluster,
-  name: NodeName,
-  load_name: LoadName,
-  outcome: LoadOutcome,
-  container: Container,
-  after: Cluster,
-) {
-  require before.is_sound_for(container), before.has_sound_loads(), same_nodes(before, after)
-  require steps_load(before, after, name, outcome, none)
-  require load_rules.cancels(before.nodes[name], load_name, after.nodes[name], outcome)
-  claim stays_sound(before, after, container)
-
-  load = before.nodes[name].sent_loads[load_name]
-  prove before.was_offered(load)
-  unfold before.is_live_load(load)
-  if load.sequences.get(container) is some(sequence)
-      and rules.may_cancel(before.record(name, container), sequence)
-      and outcome.outcomes.get(container) is some(own) {
-    prove own.sent == Outgoing { to: load.receiver, kind: :cancel, sequence }
-    cancel_is_sound(before, name, container, own, after)
-  } else {
-    rest_is_sound(before, container, after)
-  }
-}
-
-proof fn load_delivery_is_sound(
-  before: Cluster,
-  id: Number,
-  message: Message,
-  load: Frozen<Load>,
-  outcome: LoadOutcome,
-  removed: Number?,
-  container: Container,
-  after: Cluster,
-) {
-  spec name = message.to
-
-  require before.is_sound_for(container),
-    same_nodes(before, after),
-    before.has_true_subject(message)
-  require identical(before.network.message(id), some(message)),
-    identical(message.subject, :load(load))
-  require steps_load(before, after, name, outcome, removed)
-  require load_rules.receives(
-    before.nodes[name],
-    load,
-    message.from,
-    message.kind,
-    after.nodes[name],
-    outcome,
-  )
-  require after.is_in_step(load)
-
-  claim stays_sound(before, after, container)
-
-  if load.sequences.get(container) is some(sequence)
-      and outcome.outcomes.get(container) is some(own) {
-    // The reply is one container's decision, and the others are in step with that one.
-    if outcome.sent is some(reply) {
-      prove name == load.receiver and any other, other_sequence in load.sequences {
-        stage(after.record(name, other), other_sequence) is :decided(verdict)
-          and reply.kind == rules.announcing(verdict)
-      }
-
-      prove after.may_send(name, container, Outgoing {
-        to: reply.to,
-        kind: reply.kind,
-        sequence,
-      }) by {
-        unfold after.is_in_step(load)
-      }
-    }
-
-    delivery_is_sound(before, id, message, container, sequence, own, after)
-  } else {
-    rest_is_sound(before, container, after)
-  }
-}
-
-proof fn resends_are_sound(before: Cluster, name: NodeName, container: Container, after: Cluster) {
-  require before.is_sound_for(container), before.has_sound_loads(), same_nodes(before, after)
-  require keeps_records(before, after), only_resends(before, after, name)
-  claim stays_sound(before, after, container)
-
-  prove every id: Number {
-    if after.network.message(id) is some(message)
-        and message.subject.sequence(container) is some(sequence) {
-      identical(before.network.message(id), some(message))
-        or before.may_send(message.from, container, message.outgoing(sequence))
-    }
-  } by {
-    if after.network.message(id) is some(message)
-        and not identical(before.network.message(id), some(message)) {
-      if message.subject is :load(load) {
-        prove before.was_offered(load)
-          and message.to == load.receiver
-          and message.from == load.sender
-        unfold before.is_live_load(load)
-      } else {
-        unfold before.is_sound_for(container)
-      }
-    }
-  }
-
-  rest_is_sound(before, container, after)
 }
