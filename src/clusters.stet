@@ -122,11 +122,7 @@ fn Cluster.apply(edit self, event: Event) -> Text {
   match event {
     :at_node(name, action) => @act(name, action)
     :restart(name) => @restart(name)
-    :deliver(id) => {
-      lines = @deliver_copy(id)
-      @network.remove(id)
-      lines
-    }
+    :deliver(id) => @deliver(id)
     :deliver_copy(id) => @deliver_copy(id)
     :drop(id) => {
       @network.remove(id)
@@ -230,12 +226,22 @@ fn Cluster.restart(edit self, name: NodeName) -> Text {
   "restarted {name}\n" + resend_all(edit @network, name, node.restart())
 }
 
+// R13.
+fn Cluster.deliver(edit self, id: Number) -> Text {
+  proved require @is_sound()
+  claim if succeeds { delivers(old self, :deliver(id), self) }
+
+  lines = @deliver_copy(id)
+  @network.remove(id)
+  lines
+}
+
 // R13. The message stays in flight.
 fn Cluster.deliver_copy(edit self, id: Number) -> Text {
   proved require @is_sound()
   claim if fails { identical(self, old self) }
   claim succeeds == (old self).allows_delivery(id)
-  claim if succeeds { delivers(old self, id, self, removed: none) }
+  claim if succeeds { delivers(old self, :deliver_copy(id), self) }
   claim if succeeds { switches(old self, :deliver_copy(id), self) }
   claim if succeeds { not is_no(result) }
 

@@ -72,116 +72,31 @@ proof fn event_is_sound_for(before: Cluster, event: Event, container: Container,
     add_is_sound(before, name, container, after)
   } else if event is :at_node(name, :depart(departed)) and departed == container {
     depart_is_sound(before, name, container, after)
-  } else if event is :at_node(name, :offer(offered, target)) and offered == container {
-    prove every outcome: Outcome {
-      if rules.offers(
-        before.record(name, container),
-        target,
-        after.record(name, container),
-        outcome,
-      ) and steps(before, after, name, container, outcome, none) {
-        stays_sound(before, after, container)
-      }
-    } by {
-      offer_is_sound(before, name, container, target, outcome, after)
-    }
-  } else if event is :at_node(name, :decide(decided, sequence, verdict)) and decided == container {
-    prove every outcome: Outcome {
-      if rules.decides(
-        before.record(name, container),
-        sequence,
-        verdict,
-        after.record(name, container),
-        outcome,
-      ) and steps(before, after, name, container, outcome, none) {
-        stays_sound(before, after, container)
-      }
-    } by {
-      decide_is_sound(before, name, container, sequence, verdict, outcome, after)
-    }
-  } else if event is :at_node(name, :cancel(cancelled, _)) and cancelled == container {
-    prove every outcome: Outcome {
-      if rules.cancels(before.record(name, container), after.record(name, container), outcome)
-          and steps(before, after, name, container, outcome, none) {
-        stays_sound(before, after, container)
-      }
-    } by {
-      cancel_is_sound(before, name, container, outcome, after)
-    }
-  } else if event is :deliver(id) | :deliver_copy(id)
-      and before.network.message(id) is some(message)
-      and message.subject is :single(named, sequence)
-      and named == container {
-    removed: Number? = if event is :deliver(_) { id } else { none }
-    prove every outcome: Outcome {
-      if rules.receives(
-        before.record(message.to, container),
-        message.incoming(sequence),
-        after.record(message.to, container),
-        outcome,
-      ) and steps(before, after, message.to, container, outcome, removed) {
-        stays_sound(before, after, container)
-      }
-    } by {
-      delivery_is_sound(before, id, message, container, sequence, outcome, after)
-    }
-  } else if event is :at_node(name, :offer_load(load_name, target, containers)) {
-    prove every outcome: LoadOutcome {
-      if steps_load(before, after, name, outcome, none)
-          and load_rules.offers(
-            before.nodes[name],
-            load_name,
-            target,
-            containers,
-            after.nodes[name],
-            outcome,
-          ) {
-        stays_sound(before, after, container)
-      }
-    } by {
-      offer_load_is_sound(before, name, load_name, target, containers, outcome, container, after)
-    }
-  } else if event is :at_node(name, :decide_load(id, verdict)) {
-    prove every outcome: LoadOutcome {
-      if steps_load(before, after, name, outcome, none)
-          and load_rules.decides(before.nodes[name], id, verdict, after.nodes[name], outcome) {
-        stays_sound(before, after, container)
-      }
-    } by {
-      decide_load_is_sound(before, name, id, verdict, outcome, container, after)
-    }
-  } else if event is :at_node(name, :cancel_load(load_name)) {
-    prove every outcome: LoadOutcome {
-      if steps_load(before, after, name, outcome, none)
-          and load_rules.cancels(before.nodes[name], load_name, after.nodes[name], outcome) {
-        stays_sound(before, after, container)
-      }
-    } by {
-      cancel_load_is_sound(before, name, load_name, outcome, container, after)
-    }
-  } else if event is :deliver(id) | :deliver_copy(id)
-      and before.network.message(id) is some(message)
-      and message.subject is :load(load) {
-    removed: Number? = if event is :deliver(_) { id } else { none }
-    load_stays_in_step(before, event, after, load)
-    prove every outcome: LoadOutcome {
-      if steps_load(before, after, message.to, outcome, removed)
-          and load_rules.receives(
-            before.nodes[message.to],
-            load,
-            message.from,
-            message.kind,
-            after.nodes[message.to],
-            outcome,
-          ) {
-        stays_sound(before, after, container)
-      }
-    } by {
-      load_delivery_is_sound(before, id, message, load, outcome, removed, container, after)
-    }
   } else if event is :at_node(name, :tick) | :restart(name) {
     resends_are_sound(before, name, container, after)
+  } else if has_outcome(event) {
+    // `follows` only says that the step has some outcome, so these cover each that it could be.
+    prove every outcome: Outcome {
+      if follows_step(before, event, outcome, after) { stays_sound(before, after, container) }
+    } by {
+      step_is_sound(before, event, outcome, container, after)
+    }
+
+    prove every outcome: LoadOutcome {
+      if follows_load_step(before, event, outcome, after) { stays_sound(before, after, container) }
+    } by {
+      load_step_is_sound(before, event, outcome, container, after)
+    }
   } else {
     rest_is_sound(before, container, after)
+  }
+}
+
+spec fn has_outcome(event: Event) -> Bool {
+  match event {
+    :at_node(_, :offer(_, _) | :decide(_, _, _) | :cancel(_, _)) => true
+    :at_node(_, :offer_load(_, _, _) | :decide_load(_, _) | :cancel_load(_)) => true
+    :deliver(_) | :deliver_copy(_) => true
+    else => false
   }
 }

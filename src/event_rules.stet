@@ -63,8 +63,7 @@ spec fn follows(before: Cluster, event: Event, after: Cluster) -> Bool {
   match event {
     :at_node(name, action) => follows_action(before, name, action, after)
     :restart(name) => keeps_records(before, after) and only_resends(before, after, name)
-    :deliver(id) => delivers(before, id, after, removed: id)
-    :deliver_copy(id) => delivers(before, id, after, removed: none)
+    :deliver(_) | :deliver_copy(_) => delivers(before, event, after)
     :drop(id) => keeps_records(before, after) and carries(before, after, none, removed: id)
     :split(_, _) | :heal(_, _) =>
       keeps_records(before, after) and carries(before, after, none, none)
@@ -76,41 +75,11 @@ spec fn follows_action(before: Cluster, name: NodeName, action: Action, after: C
   match action {
     :add(container) => adds(before, name, container, after)
     :depart(container) => departs(before, name, container, after)
-    :offer(container, target) => any outcome: Outcome {
-      rules.offers(before.record(name, container), target, after.record(name, container), outcome)
-        and steps(before, after, name, container, outcome, none)
+    :offer(_, _) | :decide(_, _, _) | :cancel(_, _) => any outcome: Outcome {
+      follows_step(before, :at_node(name, action), outcome, after)
     }
-    :decide(container, sequence, verdict) => any outcome: Outcome {
-      rules.decides(
-        before.record(name, container),
-        sequence,
-        verdict,
-        after.record(name, container),
-        outcome,
-      ) and steps(before, after, name, container, outcome, none)
-    }
-    :cancel(container, _) => any outcome: Outcome {
-      rules.cancels(before.record(name, container), after.record(name, container), outcome)
-        and steps(before, after, name, container, outcome, none)
-    }
-    :offer_load(load_name, target, containers) => any outcome: LoadOutcome {
-      steps_load(before, after, name, outcome, none)
-        and load_rules.offers(
-          before.nodes[name],
-          load_name,
-          target,
-          containers,
-          after.nodes[name],
-          outcome,
-        )
-    }
-    :decide_load(id, verdict) => any outcome: LoadOutcome {
-      steps_load(before, after, name, outcome, none)
-        and load_rules.decides(before.nodes[name], id, verdict, after.nodes[name], outcome)
-    }
-    :cancel_load(load_name) => any outcome: LoadOutcome {
-      steps_load(before, after, name, outcome, none)
-        and load_rules.cancels(before.nodes[name], load_name, after.nodes[name], outcome)
+    :offer_load(_, _, _) | :decide_load(_, _) | :cancel_load(_) => any outcome: LoadOutcome {
+      follows_load_step(before, :at_node(name, action), outcome, after)
     }
     :move(_) | :list_loads | :show(_) => identical(after, before)
     :tick => keeps_records(before, after) and only_resends(before, after, name)
@@ -152,29 +121,81 @@ spec fn books(
 }
 
 // R13. The message reaches its receiver's records of its containers, and no other.
-spec fn delivers(before: Cluster, id: Number, after: Cluster, removed: Number?) -> Bool {
-  message = before.network.message(id) else return false
-  name = message.to
-  match message.subject {
-    :single(container, sequence) => any outcome: Outcome {
+spec fn delivers(before: Cluster, event: Event, after: Cluster) -> Bool {
+  (any outcome: Outcome { follows_step(before, event, outcome, after) })
+    or any outcome: LoadOutcome { follows_load_step(before, event, outcome, after) }
+}
+
+// R13. A delivered message leaves the network, and a copied one stays.
+spec fn delivered_id(event: Event) -> Number? {
+  if event is :deliver(id) { id } else { none }
+}
+
+// R5 to R12. The event is a step on one container, and has this outcome.
+spec fn follows_step(before: Cluster, event: Event, outcome: Outcome, after: Cluster) -> Bool {
+  match event {
+    :at_node(name, :offer(container, target)) => rules.offers(
+      before.record(name, container),
+      target,
+      after.record(name, container),
+      outcome,
+    ) and steps(before, after, name, container, outcome, none)
+    :at_node(name, :decide(container, sequence, verdict)) => rules.decides(
+      before.record(name, container),
+      sequence,
+      verdict,
+      after.record(name, container),
+      outcome,
+    ) and steps(before, after, name, container, outcome, none)
+    :at_node(name, :cancel(container, _)) => rules.cancels(
+      before.record(name, container),
+      after.record(name, container),
+      outcome,
+    ) and steps(before, after, name, container, outcome, none)
+    :deliver(id) | :deliver_copy(id) => {
+      message = before.network.message(id) else return false
+      :single(container, sequence) = message.subject else return false
       rules.receives(
-        before.record(name, container),
+        before.record(message.to, container),
         message.incoming(sequence),
-        after.record(name, container),
+        after.record(message.to, container),
         outcome,
-      ) and steps(before, after, name, container, outcome, removed)
+      ) and steps(before, after, message.to, container, outcome, delivered_id(event))
     }
-    :load(load) => any outcome: LoadOutcome {
-      steps_load(before, after, name, outcome, removed)
-        and load_rules.receives(
+    else => false
+  }
+}
+
+// R19 to R22. The event is a step on a load, and has this outcome.
+spec fn follows_load_step(
+  before: Cluster,
+  event: Event,
+  outcome: LoadOutcome,
+  after: Cluster,
+) -> Bool {
+  match event {
+    :at_node(name, :offer_load(load_name, target, containers)) => {
+      steps_load(before, after, name, outcome, none)
+        and load_rules.offers(
           before.nodes[name],
-          load,
-          message.from,
-          message.kind,
+          load_name,
+          target,
+          containers,
           after.nodes[name],
           outcome,
         )
     }
+    :at_node(name, :decide_load(id, verdict)) => steps_load(before, after, name, outcome, none)
+      and load_rules.decides(before.nodes[name], id, verdict, after.nodes[name], outcome)
+    :at_node(name, :cancel_load(load_name)) => steps_load(before, after, name, outcome, none)
+      and load_rules.cancels(before.nodes[name], load_name, after.nodes[name], outcome)
+    :deliver(id) | :deliver_copy(id) => {
+      Message { from, to, kind, subject, .. } = before.network.message(id) else return false
+      :load(load) = subject else return false
+      steps_load(before, after, to, outcome, delivered_id(event))
+        and load_rules.receives(before.nodes[to], load, from, kind, after.nodes[to], outcome)
+    }
+    else => false
   }
 }
 

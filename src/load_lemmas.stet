@@ -82,8 +82,7 @@ proof fn event_moves_stage(
   }
 
   if event is :deliver(id) | :deliver_copy(id) and before.network.message(id) is some(message) {
-    removed: Number? = if event is :deliver(_) { id } else { none }
-    delivery_reaches_record(before, id, message, removed, after, name, container)
+    delivery_reaches_record(before, event, message, after, name, container)
     if before.pushes(event, name, container, sequence) {
       prove before.is_live(message.from, container, name, sequence) by {
         unfold before.is_sound_for(container)
@@ -140,9 +139,8 @@ proof fn action_moves_stage(
 // A record can't tell whether a message was about its container alone, or about a load.
 proof fn delivery_reaches_record(
   before: Cluster,
-  id: Number,
+  event: Event,
   message: Message,
-  removed: Number?,
   after: Cluster,
   name: NodeName,
   container: Container,
@@ -150,7 +148,9 @@ proof fn delivery_reaches_record(
   spec was = before.record(name, container)
   spec now = after.record(name, container)
 
-  require identical(before.network.message(id), some(message)), delivers(before, id, after, removed)
+  require event is :deliver(id) | :deliver_copy(id)
+    and identical(before.network.message(id), some(message))
+  require delivers(before, event, after)
 
   claim if message.to == name and message.subject.sequence(container) is some(sequence) {
     any own: Outcome { rules.receives(was, message.incoming(sequence), now, own) }
@@ -162,15 +162,7 @@ proof fn delivery_reaches_record(
       and message.subject is :load(load)
       and load.sequences.get(container) is some(sequence) {
     prove every outcome: LoadOutcome {
-      if steps_load(before, after, name, outcome, removed)
-          and load_rules.receives(
-            before.nodes[name],
-            load,
-            message.from,
-            message.kind,
-            after.nodes[name],
-            outcome,
-          ) {
+      if follows_load_step(before, event, outcome, after) {
         any own: Outcome { rules.receives(was, message.incoming(sequence), now, own) }
       }
     } by {

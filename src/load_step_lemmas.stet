@@ -2,6 +2,43 @@
 // step_lemmas.stet proves sound.
 part of clusters
 
+proof fn load_step_is_sound(
+  before: Cluster,
+  event: Event,
+  outcome: LoadOutcome,
+  container: Container,
+  after: Cluster,
+) {
+  require before.is_sound(), same_nodes(before, after), before.knows(event)
+  require before.allows(event), follows(before, event, after)
+  require follows_load_step(before, event, outcome, after)
+  claim stays_sound(before, after, container)
+
+  prove before.is_sound_for(container) and before.has_sound_loads()
+
+  if event is :at_node(name, :offer_load(load_name, target, containers)) {
+    offer_load_is_sound(before, name, load_name, target, containers, outcome, container, after)
+  } else if event is :at_node(name, :decide_load(id, verdict)) {
+    decide_load_is_sound(before, name, id, verdict, outcome, container, after)
+  } else if event is :at_node(name, :cancel_load(load_name)) {
+    cancel_load_is_sound(before, name, load_name, outcome, container, after)
+  } else if event is :deliver(id) | :deliver_copy(id)
+      and before.network.message(id) is some(message)
+      and message.subject is :load(load) {
+    load_stays_in_step(before, event, after, load)
+    load_delivery_is_sound(
+      before,
+      id,
+      message,
+      load,
+      outcome,
+      delivered_id(event),
+      container,
+      after,
+    )
+  }
+}
+
 proof fn offer_load_is_sound(
   before: Cluster,
   name: NodeName,

@@ -41,6 +41,33 @@ spec fn keeps_offers_live(before: Cluster, after: Cluster, container: Container)
   }
 }
 
+proof fn step_is_sound(
+  before: Cluster,
+  event: Event,
+  outcome: Outcome,
+  container: Container,
+  after: Cluster,
+) {
+  require before.is_sound_for(container), same_nodes(before, after), before.knows(event)
+  require before.allows(event), follows_step(before, event, outcome, after)
+  claim stays_sound(before, after, container)
+
+  if event is :at_node(name, :offer(named, target)) and named == container {
+    offer_is_sound(before, name, container, target, outcome, after)
+  } else if event is :at_node(name, :decide(named, sequence, verdict)) and named == container {
+    decide_is_sound(before, name, container, sequence, verdict, outcome, after)
+  } else if event is :at_node(name, :cancel(named, _)) and named == container {
+    cancel_is_sound(before, name, container, outcome, after)
+  } else if event is :deliver(id) | :deliver_copy(id)
+      and before.network.message(id) is some(message)
+      and message.subject is :single(named, sequence)
+      and named == container {
+    delivery_is_sound(before, id, message, container, sequence, outcome, after)
+  } else {
+    rest_is_sound(before, container, after)
+  }
+}
+
 proof fn offer_is_sound(
   before: Cluster,
   name: NodeName,
