@@ -36,20 +36,20 @@ pub fn Node.offer_load(
         outcomes.get(other) is some(own)
           and @records.get(other) is some(record)
           and rules.offers((old self).record(other), target, record, own)
-          and @load_waits.get(other) == name
+          and @waits.loads.get(other) == name
       } else {
         identical(@records.get(other), (old @records).get(other))
-          and @load_waits.get(other) == (old @load_waits).get(other)
+          and @waits.loads.get(other) == (old @waits.loads).get(other)
       }
     }
 
     outcomes[container] = @records[container].offer(@name, target)
-    @load_waits[container] = name
+    @waits.loads[container] = name
   }
 
   prove waits_on(@records, load, containers[0])
   @sent_loads[name] = load
-  _ = @load_timers.put(name, 0)
+  _ = @waits.load_timers.put(name, 0)
   LoadOutcome { load, outcomes, sent: Draft { to: target, kind: :offer, subject: :load(load) } }
 }
 
@@ -121,7 +121,7 @@ pub fn Node.cancel_load(edit self, name: LoadName) -> LoadOutcome {
     identical(self, old self)
   }
 
-  if not @load_timers.has(name) { fail Refusal.no_offer }
+  if not @waits.load_timers.has(name) { fail Refusal.no_offer }
 
   load = copy @sent_loads[name]
   var outcomes = Map<Container, Outcome>()
@@ -144,7 +144,7 @@ pub fn Node.cancel_load(edit self, name: LoadName) -> LoadOutcome {
     }
   }
 
-  _ = @load_timers.put(name, 0)
+  _ = @waits.load_timers.put(name, 0)
   sent = Draft { to: load.receiver, kind: :cancel, subject: :load(load) }
   LoadOutcome { load, outcomes, sent }
 }
@@ -193,8 +193,8 @@ pub fn Node.open_loads(self) -> List<OpenLoad> {
   claim never panics
 
   var open_loads = List<OpenLoad>()
-  for timer in @load_timers.iter() {
-    invariant every entry in _rest.entries() { @load_timers.has(entry.key) }
+  for timer in @waits.load_timers.iter() {
+    invariant every entry in _rest.entries() { @waits.load_timers.has(entry.key) }
 
     open_loads.push(@open_part(@sent_loads[timer.key]))
   }

@@ -16,32 +16,38 @@ const unmet = Record.unmet()
 
 type Ticks = Int where 0 <= it < ticks_before_resend
 
+// What a node keeps for its waiting records. The keys outlast a crash, as an index of the records,
+// so that a restart needn't read them all.
+type Waits {
+  // There's one for each record that waits on a single offer, in the order of their resends.
+  timers: SortedMap<Container, Ticks> = SortedMap.new(),
+  loads: Map<Container, LoadName> = Map(),  // The records that wait on a load, and on which.
+  load_timers: SortedMap<LoadName, Ticks> = SortedMap.new(),  // One for each of those loads.
+}
+
 pub type Node {
   pub readonly name: NodeName,
   pub readonly is_up: Bool = true,
   pub readonly records: Map<Container, Record> = Map(),
-  // There's one for each record that waits on a single offer, in the order of their resends. The
-  // keys outlast a crash, as an index of the records, so that a restart needn't read them all.
-  timers: SortedMap<Container, Ticks> = SortedMap.new(),
   pub readonly sent_loads: Map<LoadName, Frozen<Load>> = Map(),  // Every load that it ever offered.
-  load_waits: Map<Container, LoadName> = Map(),  // The records that wait on a load, and on which.
-  load_timers: SortedMap<LoadName, Ticks> = SortedMap.new(),  // One for each of those loads.
+  waits: Waits = Waits {},
   pub readonly arrivals: Arrivals = Arrivals(),
   pending_loads: Set<LoadId> = Set(),  // So that `open_loads` needn't read the finished ones.
 }
-  claim @timers.is_valid() and @load_timers.is_valid()
+  claim @waits.timers.is_valid() and @waits.load_timers.is_valid()
   // No wait is forgotten, and nothing is resent once its wait is over.
   claim every container: Container {
-    @timers.has(container)
+    @waits.timers.has(container)
       == (@records.get(container) is some(record)
         and record.state is :frozen(_) | :recalling(_)
-        and not @load_waits.has(container))
+        and not @waits.loads.has(container))
   }
   claim every name: LoadName {
-    @load_timers.has(name) == (@sent_loads.get(name) is some(load) and is_awaited(@records, load))
+    @waits.load_timers.has(name)
+      == (@sent_loads.get(name) is some(load) and is_awaited(@records, load))
   }
-  // `load_waits` has just the records that are still waiting on their offer in a load.
-  claim every container, name in @load_waits {
+  // `waits.loads` has just the records that are still waiting on their offer in a load.
+  claim every container, name in @waits.loads {
     @sent_loads.get(name) is some(load) and waits_on(@records, load, container)
   }
   claim every name, load in @sent_loads {
@@ -49,7 +55,7 @@ pub type Node {
       @records.get(container) is some(record)
         and sequence <= record.sequence
         and if rules.may_cancel(record, sequence) {
-          @load_waits.get(container) == name and record.awaited_peer() == load.receiver
+          @waits.loads.get(container) == name and record.awaited_peer() == load.receiver
         }
     }
   }
@@ -87,14 +93,13 @@ pub fn Node.add(edit self, container: Container, sequence: Sequence) {
   claim rules.adds((old self).record(container), sequence, @record(container))
   claim changes_only(old self, self, container)
 
-  // The container could only depart once this offer was accepted, so its landing says as much as
-  // the ACCEPTED that hasn't arrived.
-  record = @record(container)
-  if record.awaited_peer() is some(peer) {
-    _ = @receive(container, Incoming { from: peer, kind: :accepted, sequence: record.sequence })
-  }
+  edit record = @records.get_or_insert(container, Record.unmet())
+  was_waiting = record.awaited_peer() is not none
+  record.add(sequence)
 
-  @records.get_or_insert(container, Record.unmet()).add(sequence)
+  // The container could only depart once this node's offer was accepted, so its landing tells the
+  // node the outcome.
+  if was_waiting { @waits.end(container, @records, @sent_loads) }
 }
 
 // R26.
@@ -115,7 +120,7 @@ pub fn Node.offer(edit self, container: Container, target: NodeName) -> Outcome 
   claim if succeeds { changes_only(old self, self, container) } else { identical(self, old self) }
 
   outcome = edit_record(edit @records, container, (edit record) => record.offer(@name, target))
-  _ = @timers.put(container, 0)
+  _ = @waits.timers.put(container, 0)
   outcome
 }
 
@@ -128,12 +133,12 @@ pub fn Node.cancel(edit self, container: Container, sequence: Number) -> Outcome
   claim if succeeds { changes_only(old self, self, container) } else { identical(self, old self) }
 
   // R24.
-  if @load_waits.get(container) is some(name) and @record(container).is_waiting_at(sequence) {
+  if @waits.loads.get(container) is some(name) and @record(container).is_waiting_at(sequence) {
     fail NamedRefusal.in_load(@name, name)
   }
 
   outcome = edit_record(edit @records, container, (edit record) => record.cancel(sequence))
-  _ = @timers.put(container, 0)
+  _ = @waits.timers.put(container, 0)
   outcome
 }
 
@@ -163,15 +168,22 @@ pub fn Node.receive(edit self, container: Container, message: Incoming) -> Outco
 
   edit record = @records.get_or_insert(container, Record.unmet())
   outcome = record.receive(message)
-  if record.awaited_peer() is none {
-    _ = @timers.remove(container)
-    if @load_waits.swap_remove(container) is some(name)
-        and first_wait(@records, @sent_loads[name]) is none {
-      _ = @load_timers.remove(name)
-    }
-  }
+  if record.awaited_peer() is none { @waits.end(container, @records, @sent_loads) }
 
   outcome
+}
+
+// Stops the resends for a container whose record no longer waits. A load's timer runs until the
+// last of its containers stops waiting on it (R23).
+fn Waits.end(
+  edit self,
+  container: Container,
+  records: Map<Container, Record>,
+  sent_loads: Map<LoadName, Frozen<Load>>,
+) {
+  _ = @timers.remove(container)
+  name = @loads.swap_remove(container) else return
+  if first_wait(records, sent_loads[name]) is none { _ = @load_timers.remove(name) }
 }
 
 // R14 and R23.
@@ -180,10 +192,10 @@ pub fn Node.tick(edit self) -> List<Draft> {
   claim never panics
   claim every draft in result { @resends(draft) }
 
-  @timers.update_all((_, edit ticks) => { ticks = (ticks + 1) % ticks_before_resend })
-  @load_timers.update_all((_, edit ticks) => { ticks = (ticks + 1) % ticks_before_resend })
-  proof same_keys_are_found((old @timers).entries(), @timers.entries())
-  proof same_keys_are_found((old @load_timers).entries(), @load_timers.entries())
+  @waits.timers.update_all((_, edit ticks) => { ticks = (ticks + 1) % ticks_before_resend })
+  @waits.load_timers.update_all((_, edit ticks) => { ticks = (ticks + 1) % ticks_before_resend })
+  proof same_keys_are_found((old @waits.timers).entries(), @waits.timers.entries())
+  proof same_keys_are_found((old @waits.load_timers).entries(), @waits.load_timers.entries())
 
   @resend_waits(ticks => ticks == 0)
 }
@@ -211,10 +223,10 @@ pub fn Node.restart(edit self) -> List<Draft> {
   }
 
   @is_up = true
-  @timers.update_all((_, edit ticks) => { ticks = 0 })
-  @load_timers.update_all((_, edit ticks) => { ticks = 0 })
-  proof same_keys_are_found((old @timers).entries(), @timers.entries())
-  proof same_keys_are_found((old @load_timers).entries(), @load_timers.entries())
+  @waits.timers.update_all((_, edit ticks) => { ticks = 0 })
+  @waits.load_timers.update_all((_, edit ticks) => { ticks = 0 })
+  proof same_keys_are_found((old @waits.timers).entries(), @waits.timers.entries())
+  proof same_keys_are_found((old @waits.load_timers).entries(), @waits.load_timers.entries())
 
   @resend_waits(_ => true)
 }
@@ -222,33 +234,33 @@ pub fn Node.restart(edit self) -> List<Draft> {
 // R14 and R23. The single containers come first, and then the loads.
 fn Node.resend_waits(self, is_due: fn(Ticks) -> Bool) -> List<Draft> {
   claim every draft in result { @resends(draft) }
-  claim every timer in @timers.entries() {
+  claim every timer in @waits.timers.entries() {
     if is_due(timer.value) { has_single(result, timer.key) }
   }
 
-  claim every timer in @load_timers.entries() {
+  claim every timer in @waits.load_timers.entries() {
     if is_due(timer.value) { has_load(result, timer.key) }
   }
 
   var resends = List<Draft>()
-  for timer in @timers.iter() {
+  for timer in @waits.timers.iter() {
     invariant every draft in resends { @resends(draft) }
-    invariant every entry in _rest.entries() { @timers.has(entry.key) }
-    invariant every entry in @timers.entries() {
+    invariant every entry in _rest.entries() { @waits.timers.has(entry.key) }
+    invariant every entry in @waits.timers.entries() {
       if is_due(entry.value) { _rest.entries().has(entry) or has_single(resends, entry.key) }
     }
 
     if is_due(timer.value) { resends.push(resend(@records, timer.key)) }
   }
 
-  for timer in @load_timers.iter() {
+  for timer in @waits.load_timers.iter() {
     invariant every draft in resends { @resends(draft) }
-    invariant every entry in _rest.entries() { @load_timers.has(entry.key) }
-    invariant every entry in @timers.entries() {
+    invariant every entry in _rest.entries() { @waits.load_timers.has(entry.key) }
+    invariant every entry in @waits.timers.entries() {
       if is_due(entry.value) { has_single(resends, entry.key) }
     }
 
-    invariant every entry in @load_timers.entries() {
+    invariant every entry in @waits.load_timers.entries() {
       if is_due(entry.value) { _rest.entries().has(entry) or has_load(resends, entry.key) }
     }
 
