@@ -177,7 +177,12 @@ pub fn Node.receive_load(edit self, load: Frozen<Load>, from: NodeName, kind: Ki
 
   if kind is :offer | :cancel {
     @arrivals.add(load)
-    _ = if reply is none {
+
+    // An offer that's decided gets a reply (R8). One that isn't is never ignored as stale, as
+    // `undecided_offer_is_heard` proves: its CANCEL gets a reply too (R10), and its OFFER leaves it
+    // pending (R9). So only a pending load goes unanswered.
+    is_pending = reply is none
+    _ = if is_pending {
       @pending_loads.add(load.id())
     } else {
       @pending_loads.swap_remove(load.id())
@@ -204,6 +209,10 @@ pub fn Node.open_loads(self) -> List<OpenLoad> {
   open_loads
 }
 
+// The load has to be open, so that some record replaces the `:absent` that this starts from. One
+// that has a timer is open by Node's claims. One in `pending_loads` stays pending until it's
+// decided or withdrawn, and either takes it out of that set, though that's only tested. A load's
+// open records all have the same state, since they're offered, recalled and decided together (R18).
 fn Node.open_part(self, load: Frozen<Load>) -> OpenLoad {
   var open = OpenLoad { load, state: :absent, containers: [] }
   for container, sequence in load.sequences {
