@@ -8,15 +8,12 @@ pub fn view_line(word: Str, node: Node, container: Container) -> Text {
   claim result.starts_with(word)
 
   record = node.record(container)
-  state = match record.state {
-    :absent => "absent {record.sequence}"
-    :held => "held {record.sequence}"
-    :frozen(peer) => "frozen {record.sequence} {peer}"
-    :recalling(peer) => "recalling {record.sequence} {peer}"
-    :pending(peer) => "pending {record.sequence} {peer}"
+  state = state_word(record.state)
+  if record.state is :frozen(peer) | :recalling(peer) | :pending(peer) {
+    "{word} {node.name} {container} {state} {record.sequence} {peer}\n"
+  } else {
+    "{word} {node.name} {container} {state} {record.sequence}\n"
   }
-
-  "{word} {node.name} {container} {state}\n"
 }
 
 pub fn load_lines(node: Node, outcome: LoadOutcome) -> Text {

@@ -300,41 +300,30 @@ fn Cluster.is_responsible(self, node: Node, container: Container) -> Bool {
 
 // Sends the message of a step that the node has stored, and returns the lines that report both.
 fn announce(edit network: Network, node: Node, container: Container, outcome: Outcome) -> Text {
-  spec message = (old network).addressed(node.name, outcome.sent?.about(container))
-  claim every id: Number {
-    identical(
-      network.message(id),
-      if message?.id == id { message } else { (old network).message(id) },
-    )
-  }
-
-  claim network.has_links_of(old network)
+  claim puts_in_flight(old network, network, node.name, outcome.sent?.about(container))
   claim not is_no(result)
 
   var lines = view_line(outcome.word.name, node, container)
-  if outcome.sent is some(sent) {
-    lines += message_line("send", network.send(node.name, sent.about(container)))
-  }
-
+  send(edit network, node.name, outcome.sent?.about(container), edit lines)
   lines
 }
 
 // The same, for a step on a load.
 fn announce_load(edit network: Network, node: Node, outcome: LoadOutcome) -> Text {
-  spec message = (old network).addressed(node.name, outcome.sent)
-  claim every id: Number {
-    identical(
-      network.message(id),
-      if message?.id == id { message } else { (old network).message(id) },
-    )
-  }
-
-  claim network.has_links_of(old network)
+  claim puts_in_flight(old network, network, node.name, outcome.sent)
   claim not is_no(result)
 
   var lines = load_lines(node, outcome)
-  if outcome.sent is some(sent) { lines += message_line("send", network.send(node.name, sent)) }
+  send(edit network, node.name, outcome.sent, edit lines)
   lines
+}
+
+// Puts the message in flight, if there is one, and adds the line that reports it.
+fn send(edit network: Network, from: NodeName, draft: Draft?, edit lines: Text) {
+  claim puts_in_flight(old network, network, from, draft)
+  claim lines.starts_with(old lines)
+
+  if draft is some(sent) { lines += message_line("send", network.send(from, sent)) }
 }
 
 fn resend_all(edit network: Network, from: NodeName, resends: [Draft]) -> Text {
@@ -342,9 +331,17 @@ fn resend_all(edit network: Network, from: NodeName, resends: [Draft]) -> Text {
   claim network.has_links_of(old network)
 
   var lines = ""
-  for resend in resends { lines += message_line("send", network.send(from, resend)) }
+  for resend in resends { send(edit network, from, resend, edit lines) }
 
   lines
+}
+
+// The draft, if there is one, is in flight under the next ID. No other message or link has changed.
+spec fn puts_in_flight(before: Network, after: Network, from: NodeName, draft: Draft?) -> Bool {
+  message = before.addressed(from, draft)
+  after.has_links_of(before) and every id: Number {
+    identical(after.message(id), if message?.id == id { message } else { before.message(id) })
+  }
 }
 
 spec fn sends_only(before: Network, after: Network, from: NodeName, resends: [Draft]) -> Bool {
