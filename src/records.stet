@@ -2,6 +2,11 @@
 //
 // Each step edits the record in place and returns its answer and its message. A step that's refused
 // fails with a Refusal, so it has no message to send.
+//
+// Each step first claims its rule from rules.stet, which says exactly when it's allowed and what it
+// does. Any further claims are promises that the rule has to keep. They're worded without it, so
+// that they catch a slip made in both the code and the rule. P1 is at `offer`, P2 at `decide`, and
+// P3 and P4 at `receive`.
 import ./messages { Incoming, Kind, Outgoing }
 import ./names { NodeName, Number, max_number }
 import ./refusals { Refusal }
@@ -97,16 +102,13 @@ pub fn Record.check_offer(self) {
 
 // R5.
 pub fn Record.offer(edit self, own_name: NodeName, target: NodeName) -> Outcome {
-  // P1.
-  claim succeeds
-    == (target != own_name and old @state is :held and old @sequence < 999_999_999_999_999)
+  // The rule, which is also all of P1.
+  claim succeeds == rules.may_offer(old self, own_name, target)
   claim if succeeds {
-    identical(self, Record { ..old self, state: :frozen(target), sequence: old @sequence + 1 })
-      and result.sent == Outgoing { to: target, kind: :offer, sequence: @sequence }
+    rules.offers(old self, target, self, result)
+  } else {
+    identical(self, old self)
   }
-
-  claim if fails { identical(self, old self) }
-  claim if succeeds { rules.offers(old self, target, self, result) }
 
   if target == own_name { fail Refusal.same_node }
   @check_offer()
@@ -129,22 +131,23 @@ pub fn Record.check_decide(self, sequence: Number, verdict: Verdict) {
 
 // R6.
 pub fn Record.decide(edit self, sequence: Number, verdict: Verdict) -> Outcome {
-  // P2.
-  claim succeeds
-    == if (old @decisions).get(sequence) is some(earlier) {
-      earlier.verdict == verdict
-    } else {
-      old @state is :pending(_) and old @sequence == sequence
-    }
+  // The rule, which gives two parts of P2: when it's allowed, and that a `no` changes nothing.
+  claim succeeds == rules.may_decide(old self, sequence, verdict)
+  claim if succeeds {
+    rules.decides(old self, sequence, verdict, self, result)
+  } else {
+    identical(self, old self)
+  }
 
+  // The rest of P2.
   claim if succeeds { @decisions.get(sequence)?.verdict == verdict }
-  claim if fails { identical(self, old self) }
+
+  // P4 holds for deciding too.
+  claim rules.remembers(old self, self)
+  claim if succeeds { result.sent is some(sent) and is_stored(sent, self) }
 
   // Repeating a decision can't take back a container that has moved on since.
   claim if (old @decisions).has(sequence) { identical(self, old self) }
-  claim keeps_decisions(old self, self)
-  claim if succeeds { result.sent is some(sent) and is_stored(sent, self) }
-  claim if succeeds { rules.decides(old self, sequence, verdict, self, result) }
 
   @check_decide(sequence, verdict)
   if @decisions.get(sequence) is some(decision) {
@@ -172,20 +175,13 @@ fn Record.settle(edit self, sequence: Number, verdict: Verdict, take peer: NodeN
 
 // R7.
 pub fn Record.cancel(edit self, sequence: Number) -> Outcome {
-  claim succeeds == (old @state is :frozen(_) | :recalling(_) and old @sequence == sequence)
-  claim if fails { identical(self, old self) }
-
-  // The container stays frozen, since the peer may already have accepted it.
-  claim if succeeds {
-    old @state is :frozen(peer) | :recalling(peer)
-      and identical(self, Record { ..old self, state: :recalling(peer) })
-  }
-
-  claim if succeeds { rules.cancels(old self, self, result) }
+  claim succeeds == rules.may_cancel(old self, sequence)
+  claim if succeeds { rules.cancels(old self, self, result) } else { identical(self, old self) }
 
   peer = copy @awaited_peer() else fail Refusal.no_offer
   if @sequence != sequence { fail Refusal.no_offer }
 
+  // The container stays frozen, since the peer may already have accepted it.
   @state = :recalling(peer)
   Outcome { word: :cancelling, sent: Outgoing { to: peer, kind: :cancel, sequence } }
 }
@@ -203,6 +199,8 @@ pub fn Record.reminder(self) -> Outgoing? {
 
 // R8 to R12.
 pub fn Record.receive(edit self, message: Incoming) -> Outcome {
+  claim rules.receives(old self, message, self, result)
+
   // P3.
   claim if old @state is not :held {
     (@state is :held)
@@ -213,8 +211,7 @@ pub fn Record.receive(edit self, message: Incoming) -> Outcome {
   }
 
   // P4.
-  claim @sequence >= old @sequence
-  claim keeps_decisions(old self, self)
+  claim rules.remembers(old self, self)
   claim if result.sent is some(sent) { is_stored(sent, self) }
 
   // No message, however stale or strange, takes a container from its holder or accepts one for it.
@@ -222,8 +219,6 @@ pub fn Record.receive(edit self, message: Incoming) -> Outcome {
   claim every sequence, decision in @decisions {
     decision.verdict is :refuse or (old @decisions).has(sequence)
   }
-
-  claim rules.receives(old self, message, self, result)
 
   match message.kind {
     :offer => @replay(message) else @receive_offer(message)
@@ -269,10 +264,6 @@ fn Record.receive_decision(edit self, message: Incoming, take next: State, word:
 
   @state = next
   Outcome { word }
-}
-
-spec fn keeps_decisions(before: Record, after: Record) -> Bool {
-  every sequence, decision in before.decisions { after.decisions.get(sequence) == decision }
 }
 
 // Whether the message announces a decision that the record holds.

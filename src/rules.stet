@@ -22,19 +22,19 @@ pub spec fn remembers(before: Record, after: Record) -> Bool {
     and every sequence, decision in before.decisions { after.decisions.get(sequence) == decision }
 }
 
-// R5.
+// R5 and P1.
 pub spec fn may_offer(record: Record, own_name: NodeName, target: NodeName) -> Bool {
   target != own_name and record.state is :held and record.sequence < 999_999_999_999_999
 }
 
-// R5.
+// R5 and P1.
 pub spec fn offers(before: Record, target: NodeName, after: Record, outcome: Outcome) -> Bool {
   moves_to(before, after, :frozen(target), before.sequence + 1)
     and outcome.word is :offered
     and sends(outcome.sent, target, :offer, after.sequence)
 }
 
-// R6.
+// R6 and P2.
 pub spec fn may_decide(record: Record, sequence: Number, verdict: Verdict) -> Bool {
   if record.decisions.get(sequence) is some(earlier) {
     earlier.verdict == verdict
