@@ -168,7 +168,17 @@ pub fn Node.receive(edit self, container: Container, message: Incoming) -> Outco
 
   edit record = @records.get_or_insert(container, Record.unmet())
   outcome = record.receive(message)
-  if record.awaited_peer() is none { @waits.end(container, @records, @sent_loads) }
+  is_waiting = record.awaited_peer() is not none
+
+  // A message can end this container's wait on a load, but starts none and ends no other.
+  prove every load: Frozen<Load> {
+    every other: Container {
+      waits_on(@records, load, other)
+        == (waits_on(old @records, load, other) and (is_waiting or other != container))
+    }
+  }
+
+  if not is_waiting { @waits.end(container, @records, @sent_loads) }
 
   outcome
 }
