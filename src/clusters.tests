@@ -241,10 +241,10 @@ test "a container that lands at its load's sender stops waiting, and the rest st
   expect cluster.play("crash ramp\nrestart ramp") == "restarted ramp\n"
 }
 
-const containers: List<Text> = ["C2", "C10", "A"]
-
-// With loads there are more, so that a node often holds several.
-const load_containers: List<Text> = containers + ["T1", "9", "Z", "B"]
+// A history without loads uses only a few containers, so that each changes hands often. One with
+// loads uses them all, so that a node often holds several.
+const few_containers: List<Text> = ["C2", "C10", "A"]
+const all_containers: List<Text> = few_containers + ["T1", "9", "Z", "B"]
 const history_size = 1500
 
 // What a random history has besides single offers. Flights are departures and landings.
@@ -278,8 +278,8 @@ fn Cluster.random_message_id(self, edit rng: Rng) -> Int {
 
 // Most of these are aimed at containers that are held, or at one of the node's latest loads.
 fn Cluster.random_load_event(self, edit rng: Rng, node: Text, other: Text) -> Text {
-  var typed = load_containers.filter(container => @nodes[node].record(container).state is :held)
-  if typed.is_empty() or rng.chance(0.1) { typed.push(pick(edit rng, load_containers)) }
+  var typed = all_containers.filter(container => @nodes[node].record(container).state is :held)
+  if typed.is_empty() or rng.chance(0.1) { typed.push(pick(edit rng, all_containers)) }
   rng.shuffle(edit typed)
   if rng.chance(0.4) { typed.truncate(rng.between(1, typed.size)) }
 
@@ -333,7 +333,7 @@ fn Cluster.random_flight(self, edit rng: Rng, node: Text) -> Text? {
 // change hands many times in one history.
 fn Cluster.random_event(self, edit rng: Rng, mix: Mix) -> Text {
   Mix { has_loads, has_flights } = mix
-  container = pick(edit rng, if has_loads { load_containers } else { containers })
+  container = pick(edit rng, if has_loads { all_containers } else { few_containers })
   involved = node_names.filter(name => @nodes[name].record(container).state is not :absent)
   node = pick(edit rng, node_names + involved + involved + involved)
   other = pick(edit rng, node_names)
@@ -395,13 +395,27 @@ fn Cluster.has_waits(self) -> Bool {
   )
 }
 
-test "random histories hand containers over many times" {
-  deep = List.filled_by(20, seed => u64(seed)).count(seed => {
-    cluster = random_history(seed, Mix {}, history_size, _ => {})
-    cluster.nodes.any((_, node) => node.records.any((_, record) => record.sequence >= 5))
+// Expects at least half of 20 histories to have an event of some kind. `is_wanted` is given the
+// cluster before and after each event.
+fn expect_often(mix: Mix, is_wanted: fn(Cluster, Cluster) -> Bool) {
+  reached = List.filled_by(20, seed => u64(seed)).count(seed => {
+    var found = false, before = Cluster(node_names)
+    _ = random_history(seed, mix, history_size, after => {
+      if found { return }
+      found = is_wanted(before, after)
+      before = after
+    })
+
+    found
   })
 
-  expect deep >= 10
+  expect reached >= 10
+}
+
+test "random histories hand containers over many times" {
+  expect_often(Mix {}, (_, after) => {
+    after.nodes.any((_, node) => node.records.any((_, record) => record.sequence >= 5))
+  })
 }
 
 // Whether some of an accepted load's containers still wait on it, and others have come back.
@@ -412,21 +426,12 @@ fn Cluster.has_part_returned(self) -> Bool {
 }
 
 test "random histories with loads often bring part of one back early" {
-  reached = List.filled_by(20, seed => u64(seed)).count(seed => {
-    var found = false
-    _ = random_history(seed, Mix { has_loads: true }, history_size, cluster => {
-      found = found or cluster.has_part_returned()
-    })
-
-    found
-  })
-
-  expect reached >= 10
+  expect_often(Mix { has_loads: true }, (_, after) => after.has_part_returned())
 }
 
 // Those that are away while the node still waits on them, on a load or else alone.
 fn Cluster.awaited_but_away(self, node: Node, is_in_load: Bool) -> List<Text> {
-  load_containers.filter(container => {
+  all_containers.filter(container => {
     @register.get(container) is some(:away(_))
       and node.record(container).awaited_peer() is not none
       and is_in_load == node.open_loads().any(open => open.containers.has(container))
@@ -435,23 +440,12 @@ fn Cluster.awaited_but_away(self, node: Node, is_in_load: Bool) -> List<Text> {
 
 test "random histories often land a container at a node that still waits on it" {
   mix = Mix { has_loads: each(false, true), has_flights: true }
-  reached = List.filled_by(20, seed => u64(seed)).count(seed => {
-    var found = false, awaited = List<(Text, Text)>()
-    _ = random_history(seed, mix, history_size, cluster => {
-      for (name, container) in awaited {
-        found = found or cluster.nodes[name].record(container).state is :held
-      }
-
-      awaited = node_names.flat_map(name => {
-        cluster.awaited_but_away(cluster.nodes[name], mix.has_loads)
-          .map(container => (name, container))
-      })
+  expect_often(mix, (before, after) => {
+    before.nodes.any((name, node) => {
+      before.awaited_but_away(node, mix.has_loads)
+        .any(container => after.nodes[name].record(container).state is :held)
     })
-
-    found
   })
-
-  expect reached >= 10
 }
 
 test "P8: a load's receiver has the same decision on all of it, or has none" (seed: u64) {
@@ -505,7 +499,7 @@ fn Cluster.play_calm_round(edit self, edit rng: Rng) {
       }
     }
 
-    for container in load_containers {
+    for container in all_containers {
       record = copy @nodes[name].record(container)
       if record.state is :pending(_) {
         _ = @play("{pick(edit rng, ["accept", "refuse"])} {name} {container} {record.sequence}")
