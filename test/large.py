@@ -11,6 +11,7 @@ import time
 COUNT = 200_000
 NODES = [f"node-{n:011}" for n in range(64)]
 A, B = NODES[0], NODES[-1]
+FULL_LOAD = [f"{n:016}" for n in range(100)]
 
 
 def many_handovers():
@@ -59,34 +60,47 @@ def many_idle_records():
         yield f"tick {A}\ncrash {A}\nrestart {A}", f"ticked {A}\ncrashed {A}\nrestarted {A}"
 
 
+def load_name(seq):
+    return f"{seq:016}"
+
+
 def load_step(sender, name, word, node, containers, state):
     return f"load {sender} {name} {len(containers)}" + "".join(
         f"\n{word} {node} {c} {state}" for c in containers)
 
 
-def hand_over_loads(containers, count):
-    """Loads go back and forth, and no event pays for the ones that are finished."""
+def add_all(containers):
     for c in containers:
         yield f"add {A} {c}", f"added {A} {c} held 0"
+
+
+def offer_and_accept_load(giver, taker, containers, seq):
+    """Takes the run's load number `seq` as far as its ACCEPTED, which is left in flight as 2 * seq."""
+    offer, reply, name = 2 * seq - 1, 2 * seq, load_name(seq)
+    about = f"load {name} " + " ".join(f"{c} {seq}" for c in containers)
+    yield f"offer-load {giver} {name} {taker} {' '.join(reversed(containers))}", (
+        load_step(giver, name, "offered", giver, containers, f"frozen {seq} {taker}")
+        + f"\nsend {offer} {giver} {taker} OFFER {about}")
+    yield f"deliver {offer}", (
+        load_step(giver, name, "received", taker, containers, f"pending {seq} {giver}"))
+    yield f"loads {taker}", (
+        f"loads {taker} 1\nopen {giver} {name} {taker} pending {' '.join(containers)}")
+    yield f"accept-load {taker} {giver} {name}", (
+        load_step(giver, name, "accepted", taker, containers, f"held {seq}")
+        + f"\nsend {reply} {taker} {giver} ACCEPTED {about}")
+
+
+def hand_over_loads(containers, count):
+    """Loads go back and forth, and no event pays for the ones that are finished."""
+    yield from add_all(containers)
     for seq in range(1, count + 1):
         giver, taker = (A, B) if seq % 2 else (B, A)
-        offer, reply, name = 2 * seq - 1, 2 * seq, f"{seq:016}"
-        about = f"load {name} " + " ".join(f"{c} {seq}" for c in containers)
-        yield f"offer-load {giver} {name} {taker} {' '.join(reversed(containers))}", (
-            load_step(giver, name, "offered", giver, containers, f"frozen {seq} {taker}")
-            + f"\nsend {offer} {giver} {taker} OFFER {about}")
-        yield f"deliver {offer}", (
-            load_step(giver, name, "received", taker, containers, f"pending {seq} {giver}"))
-        yield f"loads {taker}", (
-            f"loads {taker} 1\nopen {giver} {name} {taker} pending {' '.join(containers)}")
-        yield f"accept-load {taker} {giver} {name}", (
-            load_step(giver, name, "accepted", taker, containers, f"held {seq}")
-            + f"\nsend {reply} {taker} {giver} ACCEPTED {about}")
-        yield f"deliver {reply}", (
-            load_step(giver, name, "released", giver, containers, f"absent {seq}"))
+        yield from offer_and_accept_load(giver, taker, containers, seq)
+        yield f"deliver {2 * seq}", (
+            load_step(giver, load_name(seq), "released", giver, containers, f"absent {seq}"))
         yield f"tick {giver}\ncrash {giver}\nrestart {giver}\nloads {giver}", (
             f"ticked {giver}\ncrashed {giver}\nrestarted {giver}\nloads {giver} 0")
-    yield f"accept {B} {containers[0]} 1", f"no in-load {A} {1:016}"
+    yield f"accept {B} {containers[0]} 1", f"no in-load {A} {load_name(1)}"
 
 
 def many_finished_loads():
@@ -94,7 +108,7 @@ def many_finished_loads():
 
 
 def many_full_loads():
-    return hand_over_loads([f"{n:016}" for n in range(100)], COUNT // 100)
+    return hand_over_loads(FULL_LOAD, COUNT // 100)
 
 
 def many_open_loads():
@@ -131,20 +145,11 @@ def many_flights():
 
 def many_loads_that_fly_home():
     """Each full load's ACCEPTED is lost, and its containers land at the sender, which still waits."""
-    containers = [f"{n:016}" for n in range(100)]
-    for c in containers:
-        yield f"add {A} {c}", f"added {A} {c} held 0"
+    yield from add_all(FULL_LOAD)
     for seq in range(1, COUNT // 100 + 1):
-        offer, reply, name = 2 * seq - 1, 2 * seq, f"{seq:016}"
-        about = f"load {name} " + " ".join(f"{c} {seq}" for c in containers)
-        yield f"offer-load {A} {name} {B} {' '.join(containers)}", (
-            load_step(A, name, "offered", A, containers, f"frozen {seq} {B}")
-            + f"\nsend {offer} {A} {B} OFFER {about}")
-        yield f"deliver {offer}", load_step(A, name, "received", B, containers, f"pending {seq} {A}")
-        yield f"accept-load {B} {A} {name}\ndrop {reply}", (
-            load_step(A, name, "accepted", B, containers, f"held {seq}")
-            + f"\nsend {reply} {B} {A} ACCEPTED {about}\ndropped {reply}")
-        for c in containers:
+        yield from offer_and_accept_load(A, B, FULL_LOAD, seq)
+        yield f"drop {2 * seq}", f"dropped {2 * seq}"
+        for c in FULL_LOAD:
             yield f"depart {B} {c}", f"departed {B} {c} absent {seq}"
             yield f"add {A} {c}", f"added {A} {c} held {seq}"
         yield f"crash {A}\nrestart {A}\nloads {A}", f"crashed {A}\nrestarted {A}\nloads {A} 0"
