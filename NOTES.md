@@ -5,7 +5,8 @@
    never both hold it. Exactly one node answers for it, unless it's away. Then no node holds it or
    answers for it (P5, P9).
 2. An offered container stays frozen until its sender learns the outcome. Only the peer's refusal of
-   that very offer gives it back, and no timer or cancel does (P1, P3).
+   that very offer gives it back, and no timer or cancel does (P1, P3). A later offer to the sender, or
+   a landing there, also tells it the outcome, since either proves that its offer was accepted.
 3. A decision is final. It's stored before it's sent, and is never changed or forgotten (P2, P4).
 4. A crash loses no record, no load and no used name, and undoes no departure (P6, R18, R26).
 5. Once the network works again, every wait ends, and one node holds each container that isn't away (P7).
