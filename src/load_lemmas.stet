@@ -385,19 +385,11 @@ proof fn sent_subject_is_true(
 
   prove message.from == name
 
-  cases action
   if action is :offer(container, _) {
     nodes.next_offer_is_in_no_load(before.nodes[name], container)
     prove message.subject is :single(named, sequence)
       and named == container
       and sequence > before.record(name, container).sequence
-  } else if action is :decide_load(load_id, _) {
-    unfold before.has_true_arrivals()
-    prove before.arrival(name, load_id) is some(load)
-      and before.was_offered(load)
-      and identical(message.subject, :load(load))
-  } else if action is :cancel_load(load_name) {
-    prove before.was_offered(before.nodes[name].sent_loads[load_name])
   }
 }
 

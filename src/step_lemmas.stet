@@ -167,7 +167,7 @@ proof fn decide_is_sound(
   prove after.has_custodian(container)
   prove after.has_one_leader(container)
   prove after.has_live_offers(container)
-  prove after.has_willing_peers(container)
+  prove after.has_willing_peers(container)  // Kept, so that these follow `is_sound_for` in order.
   prove keeps_offers_live(before, after, container)
   prove after.has_true_messages(container)
 }
@@ -194,8 +194,6 @@ proof fn delivery_is_sound(
   require steps_for(before, after, message.to, container, outcome)
 
   claim stays_sound(before, after, container)
-
-  unfold before.is_sound_for(container)
 
   prove before.has_node(message.from) and before.has_node(message.to)
   prove every _, decision in after.record(message.to, container).decisions {
